@@ -1,0 +1,28 @@
+// Counting how many times a snake goes round a branch.
+import math { tau }
+import ./perch { Branch }
+import ./plane { Point }
+
+// How far round `center` the body has gone by each bead, in turns counterclockwise from the head.
+pub fn turns_along(beads: [Point], center: Point) -> List<F64> {
+  var turns = List.filled(beads.size, 0.0)
+  for i in 1..beads.size {
+    (from, to) = (beads[i - 1] - center, beads[i] - center)
+    turns[i] = turns[i - 1] + from.cross(to).atan2(from.dot(to)) / tau
+  }
+
+  turns
+}
+
+// The most that any stretch of the body winds round `center`, either way. A snake that's only
+// draped over a branch comes to just under 1, since its ends don't cross.
+pub fn winding(beads: [Point], center: Point) -> F64 {
+  turns = turns_along(beads, center)
+  (turns.max() else 0.0) - (turns.min() else 0.0)
+}
+
+// Part of a turn counts for nothing, and parts on two branches don't add up to one.
+pub fn complete_coils(beads: [Point], branches: [Branch]) -> u8 {
+  count = branches.sum(branch => winding(beads, branch.center).floor().to_int_clamped(0, 255))
+  u8(min(count, 255))
+}
