@@ -7,8 +7,8 @@ import ./rope { Rope, center_of_mass, gravity }
 pub type Degrees = Int where 15 <= it <= 80
 pub type Power = Int where 0 <= it <= 100
 
-// Tenths of a turn each second. Above zero is backspin, as from an underarm swing.
-pub type Tumble = Int where -15 <= it <= 15
+// Twentieths of a turn each second. Above zero is backspin, as from an underarm swing.
+pub type Tumble = Int where -24 <= it <= 24
 
 pub data Aim { degrees: Degrees = 55, power: Power = 60, tumble: Tumble = 8 }
 
@@ -27,8 +27,10 @@ pub fn Aim.velocity(self) -> Point {
   heading(F64(@degrees).to_radians()) * (least_speed + speed_per_power * F64(@power))
 }
 
+pub fn Aim.turns_a_second(self) -> F64 { F64(@tumble) / 20.0 }
+
 // In radians a second, counterclockwise.
-pub fn Aim.spin(self) -> F64 { F64(@tumble) / 10.0 * tau }
+pub fn Aim.spin(self) -> F64 { @turns_a_second() * tau }
 
 pub fn Aim.launch(self) -> Rope {
   Rope(held_pose, at => @velocity() + (at - held_center).perpendicular() * @spin())

@@ -6,7 +6,7 @@ fn flown_for_a_second(aim: Aim) -> List<Point> {
   for _ in 0..1920 {
     rope.drift(0.0)
     rope.uncrease()
-    rope.pull_taut()
+    rope.pull_taut(true)
     rope.take_velocities()
   }
 
@@ -19,13 +19,13 @@ test "a snake tumbles about a point nearer its head than its tail" {
 }
 
 test "a snake in the air goes where the aim foretold, and turns as far" {
-  aim = Aim { degrees: each(15, 55, 80), power: each(0, 100), tumble: each(-15, 0, 8) }
+  aim = Aim { degrees: each(15, 55, 80), power: each(0, 100), tumble: each(-24, 0, 8) }
   (flown, foretold) = (flown_for_a_second(aim), aim.pose_after(1.0))
   expect distance(center_of_mass(flown), aim.center_after(1.0)) < 0.5
   for i in 0..bead_count { expect distance(flown[i], foretold[i]) < 6.0 }
 }
 
 test "backspin swings the head forward first" {
-  pose = Aim { tumble: 10 }.pose_after(0.25)
+  pose = Aim { tumble: 20 }.pose_after(0.25)
   expect (pose[head].x - pose[tail].x).is_near(200.0, 0.001)
 }

@@ -71,13 +71,19 @@ pub fn Rope.take_velocities(edit self) {
 // Brings every link back to its length at once. A link only shares beads with its two neighbors, so
 // the pulls solve a tridiagonal system, by one sweep down the snake and one back. Mending the links
 // one at a time would take hundreds of passes to carry the head's weight to the tail.
-pub fn Rope.pull_taut(edit self) {
+//
+// A step's first pass pulls along the links as they lay before it, which keeps a tumble from dying
+// away. Later passes follow a hard knock, and pull along them as they lie now, which is steadier.
+pub fn Rope.pull_taut(edit self, is_first_pass: Bool) {
   var above = Row {}
   for i in 0..link_count {
     length = distance(@beads[i].at, @beads[i + 1].at)
+    direction = if is_first_pass {
+      (@beads[i + 1].was - @beads[i].was) / link_length
+    } else {
+      (@beads[i + 1].at - @beads[i].at) / length
+    }
 
-    // Pulling along the link as it lay before the step keeps a tumble from dying away.
-    direction = (@beads[i + 1].was - @beads[i].was) / link_length
     shared = -direction.dot(above.direction) / masses[i]
     pivot = 1.0 / masses[i] + 1.0 / masses[i + 1] - shared * shared * above.coupling
     pull = (length - link_length - shared * above.pull) / pivot

@@ -1,0 +1,62 @@
+// A snake that has been thrown: the physics that proposes its moves, and the Body that takes them.
+import ./aim { Aim, held_pose }
+import ./body { Body }
+import ./contact
+import ./holders { Lifts }
+import ./perch { Branch }
+import ./plane { Point, point, squared_distance }
+import ./rope { Rope }
+
+// A snake that's asleep stays exactly as it is until another comes up to it. One that has fallen
+// lies to the side on the lawn, where nothing reaches it.
+pub type State = awake | asleep | fallen
+
+pub data Snake {
+  body: Body,
+  rope: Rope,
+  lifts: Lifts,
+  state: State = :awake,
+  refused_moves: Int = 0,
+}
+
+pub fn Snake.thrown(aim: Aim, branches: [Branch]) -> Snake {
+  body = Body.of(held_pose, branches) else panic("a branch is in the thrower's way")
+  Snake { body, rope: aim.launch(), lifts: Lifts.zero(branches.size, 0) }
+}
+
+pub fn Snake.is_awake(self) -> Bool { @state == :awake }
+
+pub fn Snake.is_low(self) -> Bool { @body.beads.all(bead => bead.y < 45.0) }
+
+pub fn Snake.meet_scenery(edit self) {
+  for i, branch in @body.branches {
+    @lifts.branches[i] += contact.meet_branch(edit @rope, branch)
+  }
+
+  @lifts.lawn += contact.meet_lawn(edit @rope)
+}
+
+// Moves the body to where the physics has got to. If the body refuses, the physics goes back to the
+// body, and carries on from a standstill.
+pub fn Snake.commit(edit self) {
+  if @body.move_to(@rope.positions()) { return }
+  @refused_moves += 1
+  for i, edit bead in @rope.beads {
+    bead.at = @body.beads[i]
+    bead.velocity = point(0.0, 0.0)
+  }
+}
+
+// Where every snake was at some moment.
+pub type Snapshot { poses: List<List<Point>> }
+
+pub fn Snapshot.of(snakes: [Snake]) -> Snapshot {
+  Snapshot { poses: snakes.map(snake => snake.body.beads) }
+}
+
+// Whether these are the same snakes, and no bead has gone further than `limit` since.
+pub fn Snapshot.still_fits(self, snakes: [Snake], limit: F64) -> Bool {
+  @poses.size == snakes.size and every s, pose in @poses {
+    every i, bead in snakes[s].body.beads { squared_distance(bead, pose[i]) <= limit * limit }
+  }
+}

@@ -1,0 +1,108 @@
+// Where snakes meet each other. A snake doesn't collide with itself, since its coils lie side by
+// side along the branch.
+import ./contact { push_out }
+import ./plane { Point, point, squared_distance }
+import ./rope { masses, radii }
+import ./snake { Snake, Snapshot }
+
+const rubber_grip = 0.5
+
+// Beads that are within this of touching are paired up, and the pairs last until some bead has gone
+// a quarter as far.
+const pairing_margin = 6.0
+
+// Two beads that stick are drawn back from as much sliding as this.
+const longest_creep = 0.05
+
+pub data BeadId { snake: Size, bead: Size }
+
+// `creep` is how far the first bead has slid over the second since they stuck. Without that memory,
+// a snake that lay on another would ooze off it.
+data Pair { first: BeadId, second: BeadId, creep: Point = point(0.0, 0.0) }
+
+pub type Tangle { pairs: List<Pair>, paired_at: Snapshot }
+
+pub fn Tangle.new() -> Tangle { Tangle { pairs: [], paired_at: Snapshot.of([]) } }
+
+// Finds the beads that may soon touch, and wakes their snakes.
+pub fn Tangle.refresh(edit self, edit snakes: [Snake]) {
+  if @paired_at.still_fits(snakes, pairing_margin / 4.0) { return }
+  @paired_at = Snapshot.of(snakes)
+  loop {
+    @pairs = near_pairs(snakes)
+    sleeper = @pairs.first_where(
+      pair => not snakes[pair.first.snake].is_awake() or not snakes[pair.second.snake].is_awake()
+    ) else return
+    snakes[sleeper.first.snake].state = :awake
+    snakes[sleeper.second.snake].state = :awake
+  }
+}
+
+fn near_pairs(snakes: [Snake]) -> List<Pair> {
+  var pairs = List<Pair>()
+  for first, one in snakes {
+    for second, other in snakes[..first] {
+      if one.state == :fallen or other.state == :fallen { continue }
+      if one.is_awake() or other.is_awake() { add_pairs(edit pairs, snakes, first, second) }
+    }
+  }
+
+  pairs
+}
+
+fn add_pairs(edit pairs: List<Pair>, snakes: [Snake], first: Size, second: Size) {
+  for i, one in snakes[first].body.beads {
+    for j, other in snakes[second].body.beads {
+      reach = radii[i] + radii[j] + pairing_margin
+      if squared_distance(one, other) >= reach * reach { continue }
+      pairs.push(Pair {
+        first: BeadId { snake: first, bead: i },
+        second: BeadId { snake: second, bead: j },
+      })
+    }
+  }
+}
+
+// Pushes apart the beads that overlap.
+pub fn Tangle.separate(self, edit snakes: [Snake]) {
+  for pair in @pairs {
+    offset = position(snakes, pair.first) - position(snakes, pair.second)
+    reach = pair.reach()
+    if offset.length_squared() >= reach * reach { continue }
+    sliding = pair.creep + pair.motion(snakes)
+    push = push_out(offset.normalize_or_zero(), reach - offset.length(), sliding, rubber_grip)
+    push_apart(edit snakes, pair.first, pair.second, push)
+  }
+}
+
+// Ends a step.
+pub fn Tangle.remember_creep(edit self, snakes: [Snake]) {
+  for edit pair in @pairs {
+    gap = (position(snakes, pair.first) - position(snakes, pair.second)).length() - pair.reach()
+    creep = if gap < longest_creep { pair.creep + pair.motion(snakes) } else { point(0.0, 0.0) }
+    pair.creep = creep * (longest_creep / max(creep.length(), longest_creep))
+  }
+}
+
+fn Pair.reach(self) -> F64 { radii[@first.bead] + radii[@second.bead] }
+
+// How far the first bead has moved in this step, as seen from the second.
+fn Pair.motion(self, snakes: [Snake]) -> Point {
+  one = snakes[@first.snake].rope.beads[@first.bead]
+  other = snakes[@second.snake].rope.beads[@second.bead]
+  (one.at - one.was) - (other.at - other.was)
+}
+
+pub fn position(snakes: [Snake], id: BeadId) -> Point { snakes[id.snake].rope.beads[id.bead].at }
+
+// Moves `first` by `push` as seen from `second`. The lighter gives way more, so momentum is kept.
+pub fn push_apart(edit snakes: [Snake], first: BeadId, second: BeadId, push: Point) {
+  impulse = push / (1.0 / masses[first.bead] + 1.0 / masses[second.bead])
+  shove(edit snakes[first.snake], first.bead, impulse, second.snake)
+  shove(edit snakes[second.snake], second.bead, -impulse, first.snake)
+}
+
+fn shove(edit snake: Snake, bead: Size, impulse: Point, other_snake: Size) {
+  snake.rope.beads[bead].at += impulse / masses[bead]
+  snake.lifts.snakes[other_snake] += impulse.y
+}

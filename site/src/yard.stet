@@ -1,0 +1,149 @@
+// One round's snakes on one perch. The yard runs the physics from a toss until everything is still,
+// and then scores every snake afresh.
+import ./aim { Aim }
+import ./coils { complete_coils }
+import ./holders { Lifts }
+import ./perch { Branch }
+import ./rope { step_seconds }
+import ./scoring { Holder, Resting, Score }
+import ./snake { Snake, Snapshot }
+import ./tangle { Tangle }
+
+const steps_per_tick = 4
+pub const tick_seconds = step_seconds * F64(steps_per_tick)
+
+// A step makes passes over the links and the contacts until the links give by no more than this,
+// which is half of what a Body allows. One pass is nearly always enough.
+const allowed_strain = 0.015
+const most_passes = 40
+
+// The snakes are at rest when no bead has gone further than this in a quarter of a second.
+const stillness = 0.25
+const ticks_per_watch = 120
+
+pub type Yard {
+  pub readonly branches: List<Branch>,
+  pub readonly snakes: List<Snake> = [],
+
+  // These are from when the snakes were last at rest, so one that's in the air has none yet.
+  pub readonly scores: List<Score> = [],
+  tangle: Tangle = Tangle(),
+  last_seen: Snapshot = Snapshot.of([]),
+  ticks_since_toss: Int = 0,
+  ticks_since_landing: Int? = none,
+}
+
+pub fn Yard.new(branches: [Branch]) -> Yard { Yard { branches } }
+
+pub fn Yard.is_at_rest(self) -> Bool { not @snakes.any(snake => snake.is_awake()) }
+
+pub fn Yard.seconds_since_toss(self) -> F64 { F64(@ticks_since_toss) * tick_seconds }
+
+// It's none until the latest snake touches something.
+pub fn Yard.seconds_since_landing(self) -> F64? {
+  @ticks_since_landing.map(ticks => F64(ticks) * tick_seconds)
+}
+
+pub fn Yard.toss(edit self, aim: Aim) {
+  require @is_at_rest()
+
+  @snakes.push(Snake.thrown(aim, @branches))
+  @ticks_since_toss = 0
+  @ticks_since_landing = none
+  @start_watching()
+}
+
+// Moves everything on by `tick_seconds`.
+pub fn Yard.tick(edit self) {
+  if @is_at_rest() { return }
+  @tangle.refresh(edit @snakes)
+  for _ in 0..steps_per_tick { @step() }
+  for edit snake in @snakes {
+    if snake.is_awake() { snake.commit() }
+  }
+
+  @ticks_since_toss += 1
+  if @ticks_since_landing is some(ticks) {
+    @ticks_since_landing = ticks + 1
+  } else if @snakes.any(snake => snake.lifts.is_touching()) {
+    @ticks_since_landing = 0
+  }
+
+  if @ticks_since_toss % ticks_per_watch != 0 { return }
+  if @last_seen.still_fits(@snakes, @allowed_movement()) {
+    @come_to_rest()
+  } else {
+    @start_watching()
+  }
+}
+
+fn Yard.step(edit self) {
+  drag = @drag()
+  for edit snake in @snakes {
+    if not snake.is_awake() { continue }
+    snake.rope.drift(if snake.lifts.is_touching() { drag } else { 0.0 })
+    snake.rope.uncrease()
+  }
+
+  for pass in 0..most_passes {
+    for edit snake in @snakes {
+      if snake.is_awake() { snake.rope.pull_taut(pass == 0) }
+    }
+
+    @tangle.separate(edit @snakes)
+    for edit snake in @snakes {
+      if snake.is_awake() { snake.meet_scenery() }
+    }
+
+    if @snakes.all(snake => not snake.is_awake() or snake.rope.strain() <= allowed_strain) { break }
+  }
+
+  @tangle.remember_creep(@snakes)
+  for edit snake in @snakes {
+    if snake.is_awake() { snake.rope.take_velocities() }
+  }
+}
+
+// Snakes whirl freely for a second. After that the air thickens round those that have landed, or
+// they would swing for minutes.
+fn Yard.drag(self) -> F64 {
+  (((@seconds_since_landing() else 0.0) - 1.0) * 4.0).clamp(0.0, 6.0)
+}
+
+// A tangle that still trembles after twelve seconds is judged ever more kindly, so a toss always
+// ends.
+fn Yard.allowed_movement(self) -> F64 { stillness * max(@seconds_since_toss() - 12.0, 0.0).exp2() }
+
+fn Yard.start_watching(edit self) {
+  @last_seen = Snapshot.of(@snakes)
+  lifts = Lifts.zero(@branches.size, @snakes.size)
+  for edit snake in @snakes { snake.lifts = lifts }
+}
+
+fn Yard.come_to_rest(edit self) {
+  holders = @holders()
+  resting = List.filled_by(@snakes.size, i => Resting {
+    holder: holders[i],
+    coils: complete_coils(@snakes[i].body.beads, @branches),
+  })
+
+  @scores = scoring.scores(resting, @branches)
+  for i, edit snake in @snakes {
+    snake.state = if @scores[i].branch is none and snake.is_low() { :fallen } else { :asleep }
+  }
+}
+
+// A snake that slept through the toss is held as it was before.
+fn Yard.holders(self) -> List<Holder> {
+  var holders = List.filled_by(@snakes.size, i => if @snakes[i].is_awake() {
+    Holder.lawn
+  } else {
+    @scores[i].holder
+  })
+
+  for i, snake in @snakes {
+    if snake.is_awake() { holders[i] = snake.lifts.holder(i, holders) }
+  }
+
+  holders
+}

@@ -1,0 +1,72 @@
+import ./aim { Degrees, Power, Tumble }
+import ./body { link_count }
+import ./perch { Perch }
+import ./plane { Point, distance }
+
+fn toss(degrees: Degrees, power: Power, tumble: Tumble) -> Aim { Aim { degrees, power, tumble } }
+
+fn after(perch: Perch, aims: [Aim]) -> Yard {
+  var yard = Yard(perch.branches())
+  for next in aims {
+    yard.toss(next)
+    while not yard.is_at_rest() { yard.tick() }
+  }
+
+  yard
+}
+
+fn points(yard: Yard) -> List<Int> { yard.scores.map(score => score.points()) }
+
+// Counts coils another way: a snake that hangs with n coils crosses over the branch n + 1 times.
+fn crossings_over(beads: [Point], center: Point) -> Int {
+  var count = 0
+  for i in 0..link_count {
+    if beads[i].y > center.y and (beads[i].x < center.x) != (beads[i + 1].x < center.x) {
+      count += 1
+    }
+  }
+
+  count
+}
+
+test "a snake that meets a branch side on winds round it, and stays" {
+  yard = after(:apple, [toss(45, 26, 8)])
+  expect yard.scores == [Score { holder: :branch(0), branch: 0, worth: 1, coils: 3 }]
+  expect crossings_over(yard.snakes[0].body.beads, yard.branches[0].center) == 4
+}
+
+test "a snake that falls short lies on the lawn, and scores nothing" {
+  yard = after(:apple, [toss(20, 0, 0)])
+  expect yard.scores == [Score { holder: :lawn, branch: none, worth: 0, coils: 0 }]
+  expect yard.snakes[0].state == :fallen
+}
+
+test "a snake that nothing comes near stays exactly where it is" {
+  alone = after(:apple, [toss(45, 26, 8)])
+  later = after(:apple, [toss(45, 26, 8), toss(20, 0, 0)])
+  expect later.snakes[0].body == alone.snakes[0].body and points(later) == [4, 0]
+}
+
+// The Body keeps the rules whatever the physics does. This checks that the physics doesn't lean on
+// that, by being refused or by never settling.
+fn expect_a_clean_toss(edit yard: Yard, next: Aim) {
+  yard.toss(next)
+  while not yard.is_at_rest() { yard.tick() }
+  expect yard.seconds_since_toss() <= 12.0
+  for i, snake in yard.snakes {
+    expect snake.refused_moves == 0
+    if snake.body.beads.all(bead => bead.y > 50.0) { expect yard.scores[i].branch is not none }
+    if snake.is_low() { expect yard.scores[i].points() == 0 }
+  }
+}
+
+test "the wildest tosses come cleanly to rest" {
+  var yard = Yard(Perch.oak.branches())
+  expect_a_clean_toss(edit yard, toss(each(15, 80), each(0, 100), each(-24, 24)))
+}
+
+test "six snakes tossed at one spot come cleanly to rest" {
+  set_time_limit(120s)
+  var yard = Yard(each(Perch.apple, Perch.willow, Perch.oak).branches())
+  for i in 0..6 { expect_a_clean_toss(edit yard, toss(55, 55 + i, 6 - i)) }
+}
