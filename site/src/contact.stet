@@ -5,7 +5,7 @@ import ./plane { Point, point }
 import ./rope { Rope, masses, radii }
 
 // Coefficients of friction.
-const bark_grip = 0.55
+const bark_grip = 0.48
 const grass_grip = 0.9
 
 pub fn meet_branch(edit rope: Rope, branch: Branch) -> F64 {

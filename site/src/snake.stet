@@ -5,17 +5,20 @@ import ./contact
 import ./holders { Lifts }
 import ./perch { Branch }
 import ./plane { Point, point, squared_distance }
-import ./rope { Rope }
+import ./rope { Rope, masses }
 
 // A snake that's asleep stays exactly as it is until another comes up to it. One that has fallen
 // lies to the side on the lawn, where nothing reaches it.
 pub type State = awake | asleep | fallen
+
+pub data BeadId { snake: Size, bead: Size }
 
 pub data Snake {
   body: Body,
   rope: Rope,
   lifts: Lifts,
   state: State = :awake,
+  bite: BeadId? = none,
   refused_moves: Int = 0,
 }
 
@@ -45,6 +48,20 @@ pub fn Snake.commit(edit self) {
     bead.at = @body.beads[i]
     bead.velocity = point(0.0, 0.0)
   }
+}
+
+pub fn position(snakes: [Snake], id: BeadId) -> Point { snakes[id.snake].rope.beads[id.bead].at }
+
+// Moves `first` by `push` as seen from `second`. The lighter gives way more, so momentum is kept.
+pub fn push_apart(edit snakes: [Snake], first: BeadId, second: BeadId, push: Point) {
+  impulse = push / (1.0 / masses[first.bead] + 1.0 / masses[second.bead])
+  shove(edit snakes[first.snake], first.bead, impulse, second.snake)
+  shove(edit snakes[second.snake], second.bead, -impulse, first.snake)
+}
+
+fn shove(edit snake: Snake, bead: Size, impulse: Point, other_snake: Size) {
+  snake.rope.beads[bead].at += impulse / masses[bead]
+  snake.lifts.snakes[other_snake] += impulse.y
 }
 
 // Where every snake was at some moment.

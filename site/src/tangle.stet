@@ -1,9 +1,10 @@
 // Where snakes meet each other. A snake doesn't collide with itself, since its coils lie side by
 // side along the branch.
 import ./contact { push_out }
+import ./jaws
 import ./plane { Point, point, squared_distance }
-import ./rope { masses, radii }
-import ./snake { Snake, Snapshot }
+import ./rope { radii }
+import ./snake { BeadId, Snake, Snapshot, position, push_apart }
 
 const rubber_grip = 0.5
 
@@ -13,8 +14,6 @@ const pairing_margin = 6.0
 
 // Two beads that stick are drawn back from as much sliding as this.
 const longest_creep = 0.05
-
-pub data BeadId { snake: Size, bead: Size }
 
 // `creep` is how far the first bead has slid over the second since they stuck. Without that memory,
 // a snake that lay on another would ooze off it.
@@ -63,7 +62,7 @@ fn add_pairs(edit pairs: List<Pair>, snakes: [Snake], first: Size, second: Size)
   }
 }
 
-// Pushes apart the beads that overlap.
+// Pushes apart the beads that overlap, and holds together those that are bitten.
 pub fn Tangle.separate(self, edit snakes: [Snake]) {
   for pair in @pairs {
     offset = position(snakes, pair.first) - position(snakes, pair.second)
@@ -72,7 +71,11 @@ pub fn Tangle.separate(self, edit snakes: [Snake]) {
     sliding = pair.creep + pair.motion(snakes)
     push = push_out(offset.normalize_or_zero(), reach - offset.length(), sliding, rubber_grip)
     push_apart(edit snakes, pair.first, pair.second, push)
+    jaws.try_to_bite(edit snakes, pair.first, pair.second)
+    jaws.try_to_bite(edit snakes, pair.second, pair.first)
   }
+
+  jaws.hold_on(edit snakes)
 }
 
 // Ends a step.
@@ -91,18 +94,4 @@ fn Pair.motion(self, snakes: [Snake]) -> Point {
   one = snakes[@first.snake].rope.beads[@first.bead]
   other = snakes[@second.snake].rope.beads[@second.bead]
   (one.at - one.was) - (other.at - other.was)
-}
-
-pub fn position(snakes: [Snake], id: BeadId) -> Point { snakes[id.snake].rope.beads[id.bead].at }
-
-// Moves `first` by `push` as seen from `second`. The lighter gives way more, so momentum is kept.
-pub fn push_apart(edit snakes: [Snake], first: BeadId, second: BeadId, push: Point) {
-  impulse = push / (1.0 / masses[first.bead] + 1.0 / masses[second.bead])
-  shove(edit snakes[first.snake], first.bead, impulse, second.snake)
-  shove(edit snakes[second.snake], second.bead, -impulse, first.snake)
-}
-
-fn shove(edit snake: Snake, bead: Size, impulse: Point, other_snake: Size) {
-  snake.rope.beads[bead].at += impulse / masses[bead]
-  snake.lifts.snakes[other_snake] += impulse.y
 }

@@ -3,6 +3,7 @@
 import ./aim { Aim }
 import ./coils { complete_coils }
 import ./holders { Lifts }
+import ./jaws
 import ./perch { Branch }
 import ./rope { step_seconds }
 import ./scoring { Holder, Resting, Score }
@@ -107,7 +108,7 @@ fn Yard.step(edit self) {
 // Snakes whirl freely for a second. After that the air thickens round those that have landed, or
 // they would swing for minutes.
 fn Yard.drag(self) -> F64 {
-  (((@seconds_since_landing() else 0.0) - 1.0) * 4.0).clamp(0.0, 6.0)
+  (((@seconds_since_landing() else 0.0) - 1.0) * 4.0).clamp(0.0, 4.5)
 }
 
 // A tangle that still trembles after twelve seconds is judged ever more kindly, so a toss always
@@ -131,6 +132,8 @@ fn Yard.come_to_rest(edit self) {
   for i, edit snake in @snakes {
     snake.state = if @scores[i].branch is none and snake.is_low() { :fallen } else { :asleep }
   }
+
+  jaws.drop_the_fallen(edit @snakes)
 }
 
 // A snake that slept through the toss is held as it was before.

@@ -47,6 +47,34 @@ test "a snake that nothing comes near stays exactly where it is" {
   expect later.snakes[0].body == alone.snakes[0].body and points(later) == [4, 0]
 }
 
+test "a later snake can lie over the first, and scores for the branch beneath them both" {
+  yard = after(:apple, [toss(45, 26, 8), toss(45, 30, 0)])
+  expect yard.scores[1] == Score { holder: :snake(0), branch: 0, worth: 1, coils: 1 }
+}
+
+test "a later snake can hang from the first by its jaws, without touching any branch" {
+  yard = after(:apple, [toss(55, 66, 8), toss(55, 50, 6)])
+  expect yard.snakes[1].bite?.snake == 0
+  expect yard.scores[1] == Score { holder: :snake(0), branch: 2, worth: 3, coils: 0 }
+  expect yard.snakes[1].body.beads.all(bead => distance(bead, yard.branches[2].center) > 12.0)
+}
+
+test "a later snake can unwind the first" {
+  expect after(:apple, [toss(45, 26, 8)]).scores[0].coils == 3
+  expect after(:apple, [toss(45, 26, 8), toss(45, 26, 8)]).scores[0].coils == 1
+}
+
+test "a later snake can knock the first to the lawn" {
+  expect points(after(:apple, [toss(45, 26, -12)])) == [1]
+  expect points(after(:apple, [toss(45, 26, -12), toss(45, 20, 12)])) == [0, 0]
+}
+
+test "a snake whose move is refused carries on, and comes to rest" {
+  // This one meets a branch dead on with its snout.
+  yard = after(:apple, [toss(45, 76, 4)])
+  expect yard.snakes[0].refused_moves == 1 and yard.snakes[0].state == :fallen
+}
+
 // The Body keeps the rules whatever the physics does. This checks that the physics doesn't lean on
 // that, by being refused or by never settling.
 fn expect_a_clean_toss(edit yard: Yard, next: Aim) {
