@@ -1,0 +1,70 @@
+// A whole game: three rounds, each on a perch of its own.
+import ./aim { Aim }
+import ./perch { Perch }
+import ./scorecard { Scorecard, Side, Tally, tosses_per_round }
+import ./yard { Yard }
+
+pub type Phase = aiming | moving | round_over | game_over
+
+pub type Game {
+  pub readonly card: Scorecard,
+  pub readonly perch: Perch = :apple,
+  pub readonly yard: Yard = Yard(Perch.apple.branches()),
+  pub readonly phase: Phase = :aiming,
+
+  // Who threw each snake in the yard.
+  pub readonly throwers: List<Side> = [],
+}
+
+pub fn Game.new(is_solo: Bool) -> Game { Game { card: Scorecard(is_solo) } }
+
+pub fn Game.round_number(self) -> Int { Int(@perch) + 1 }
+
+pub fn Game.next_thrower(self) -> Side { @card.thrower(@throwers.size) }
+
+// The points that are on the perch, and could still be knocked off it.
+pub fn Game.at_stake(self) -> Tally {
+  if @phase is :aiming | :moving { @card.tally(@yard.scores) } else { Tally {} }
+}
+
+// Does nothing unless it's time for a toss.
+pub fn Game.toss(edit self, aim: Aim) {
+  claim if old @phase != :aiming { identical(self, old self) }
+  claim identical(@card, old @card)
+
+  if @phase != :aiming { return }
+  @throwers.push(@next_thrower())
+  @yard.toss(aim)  // allow(slow-guard): it looks at five snakes at most, once a toss.
+  @phase = :moving
+}
+
+pub fn Game.tick(edit self) {
+  // No score is safe until the round ends, which is when the last snake and all the rest are still.
+  claim if old @phase == :moving and @yard.is_at_rest() and @throwers.size >= tosses_per_round {
+    @card.rounds == old @card.rounds + [(old @card).tally(@yard.scores)]
+  } else {
+    identical(@card, old @card)
+  }
+
+  if @phase != :moving { return }
+  @yard.tick()
+  if not @yard.is_at_rest() { return }
+  if @throwers.size < tosses_per_round {
+    @phase = :aiming
+    return
+  }
+
+  @card.bank(@yard.scores)
+  @phase = if @card.is_complete() { :game_over } else { :round_over }
+}
+
+// Does nothing unless a round has just ended, and there's another to play.
+pub fn Game.start_next_round(edit self) {
+  claim identical(@card, old @card)
+
+  if @phase != :round_over { return }
+  @perch = Perch.all[@card.rounds.size]
+  @yard = Yard(@perch.branches())
+  @throwers = []
+  @phase = :aiming
+}
