@@ -1,3 +1,8 @@
+import ./stage { Stage }
+
 view Page() {
-  <main class="flow"><h1>"Snakes over the Rungs"</h1></main>
+  <main class="game light">
+    <header><h1>"Snakes over the Rungs"</h1></header>
+    <div class="stage"><Stage/></div>
+  </main>
 }

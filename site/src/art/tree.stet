@@ -1,0 +1,152 @@
+// The perch. Its trunk and leaves stand behind the plane of play, and each bough ends in a rung
+// that comes through that plane toward the viewer.
+import browser
+import random
+import ../perch { Branch, Perch }
+import ../plane { Point, between, heading, point }
+import ./brush { Pen }
+
+// Where something is drawn if it's one unit nearer to the viewer.
+pub const nearer = point(-0.95, -0.31)
+
+// How far a rung runs on each side of the plane of play.
+const rung_reach = 24.0
+
+const bark = "#a3846d"
+const bark_shade = "#917260"
+
+// A trunk is a curve from its foot, past its knee, to its top. The leaves are never green, so that
+// the snakes stand out.
+table Species | foot: F64 | knee: F64 | top: F64 | shade: Str | leaf: Str | glint: Str {
+  apple       | 625.0     | 600.0     | 655.0    | "#eeb4c3"  | "#f8cdd5" | "#fee9e8"
+  willow      | 800.0     | 790.0     | 640.0    | "#e6c065"  | "#f3d783" | "#fbeab0"
+  oak         | 715.0     | 750.0     | 690.0    | "#d9835a"  | "#eb9f66" | "#f7c185"
+}
+
+table species_of(perch: Perch) -> Species {
+  :apple  => :apple
+  :willow => :willow
+  :oak    => :oak
+}
+
+data Curve { from: Point, past: Point, to: Point }
+
+fn Curve.at(self, share: F64) -> Point {
+  between(between(@from, @past, share), between(@past, @to, share), share)
+}
+
+const trunk_height = 540.0
+
+fn Species.trunk(self) -> Curve {
+  Curve { from: point(@foot, 14.0), past: point(@knee, 280.0), to: point(@top, trunk_height) }
+}
+
+// Clumps of leaves, scattered over a disc of radius 1.
+data Clump { at: Point, radius: F64 }
+
+const clumps = scatter_clumps()
+
+fn scatter_clumps() -> List<Clump> {
+  var rng = random.new(7)
+  List.filled_by(64, i => {
+    at = heading(F64(i) * 2.4) * ((F64(i) + 0.5) / 64.0).sqrt()
+    Clump { at, radius: 26.0 + 20.0 * rng.float() }
+  })
+}
+
+pub fn draw_behind(pen: Pen, perch: Perch, seconds: F64) {
+  species = species_of(perch)
+  brush.oval(pen, point(species.foot - 20.0, 14.0), point(170.0, 13.0), "#3d521c26")
+  draw_leaves(pen, species, seconds)
+  trunk = species.trunk()
+  for branch in perch.branches() { draw_bough(pen, trunk, branch) }
+  for side in [-1.0, 1.0] { draw_root_and_twig(pen, trunk, side) }
+  draw_limb(pen, trunk, 23.0, 2.5)
+  for branch in perch.branches() { draw_sign(pen, branch) }
+}
+
+fn draw_leaves(pen: Pen, species: Species, seconds: F64) {
+  for layer, color in [species.shade, species.leaf, species.glint] {
+    for i, clump in clumps {
+      if i % (layer + 1) != 0 { continue }
+      sway = point((seconds * 0.8 + F64(i)).sin() * 1.5, 0.0)
+      center = point(645.0, 440.0) + clump.at.times(point(195.0, 115.0)) + sway
+      lift = point(-5.0, 8.0) * F64(layer)
+      brush.disc(pen, center + lift, clump.radius * (1.0 - 0.22 * F64(layer)), color)
+    }
+  }
+}
+
+fn draw_bough(pen: Pen, trunk: Curve, branch: Branch) {
+  elbow = branch.center - nearer * rung_reach
+  fork = trunk.at((elbow.y - 130.0) / trunk_height)
+
+  // A bough to the right of the trunk has to swing out past its rung, and come back to it.
+  past = if elbow.x < fork.x + 10.0 {
+    point((elbow.x + fork.x) / 2.0 + 25.0, elbow.y + 20.0)
+  } else {
+    point(elbow.x + 45.0, elbow.y - 30.0)
+  }
+
+  draw_limb(pen, Curve { from: fork, past, to: elbow }, 11.0, branch.radius)
+}
+
+fn draw_root_and_twig(pen: Pen, trunk: Curve, side: F64) {
+  foot = trunk.from
+  root = Curve {
+    from: trunk.at(0.12),
+    past: foot + point(side * 10.0, 5.0),
+    to: foot + point(side * 48.0, -3.0),
+  }
+
+  draw_limb(pen, root, 16.0, 2.0)
+
+  fork = trunk.at(0.8 + side * 0.04)
+  twig = Curve {
+    from: fork,
+    past: fork + point(side * 25.0, 50.0),
+    to: fork + point(side * 70.0, 85.0),
+  }
+
+  draw_limb(pen, twig, 5.0, 1.2)
+}
+
+// A tapering limb, which is lit from the left.
+fn draw_limb(pen: Pen, curve: Curve, first_radius: F64, last_radius: F64) {
+  var left = List<Point>(), middle = List<Point>(), right = List<Point>()
+  for i in 0..=20 {
+    share = F64(i) / 20.0
+    at = curve.at(share)
+    radius = first_radius + (last_radius - first_radius) * share
+    edge = (curve.at(share + 0.01) - at).normalize_or_zero().perpendicular() * radius
+    left.push(at + edge)
+    middle.push(at - edge * 0.4)
+    right.push(at - edge)
+  }
+
+  brush.disc(pen, curve.to, last_radius, bark)
+  brush.polygon(pen, left + right.reversed(), bark)
+  brush.polygon(pen, middle + right.reversed(), bark_shade)
+}
+
+fn draw_sign(pen: Pen, branch: Branch) {
+  elbow = branch.center - nearer * rung_reach
+  center = elbow + point(7.0, 24.0)
+  brush.line(pen, [elbow, center], 2.5, "#5b3a24")
+  brush.disc(pen, center, 14.0, "#5b3a24")
+  brush.disc(pen, center, 12.0, "#fff6df")
+  brush.write(pen, "{branch.worth}", center, 16.0, "#4a2c18")
+}
+
+pub fn draw_rung(pen: Pen, branch: Branch) {
+  (back, front) = (branch.center - nearer * rung_reach, branch.center + nearer * rung_reach)
+  brush.line(pen, [back, front], branch.radius * 2.0 + 1.6, "#3f2616")
+  brush.line(pen, [back, front], branch.radius * 2.0, "#74492b")
+  shine = point(0.0, branch.radius * 0.45)
+  brush.line(pen, [back + shine, front + shine], branch.radius * 0.5, "#96643c")
+
+  // The sawn end shows its rings.
+  brush.disc(pen, front, branch.radius, "#f3d6a0")
+  brush.disc(pen, front, branch.radius * 0.62, "#d9ab6b")
+  brush.disc(pen, front, branch.radius * 0.4, "#f3d6a0")
+}

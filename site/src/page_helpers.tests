@@ -1,0 +1,24 @@
+// Steps and questions that the page's tests share.
+import test_tabs { BrowserTab, TestColor, css, open_blank_tab, wait }
+import ./plane { Point }
+
+// With less motion asked for, the camera stays on the whole garden, so `color_of` can find things.
+pub fn open_game() -> BrowserTab {
+  tab = open_blank_tab()
+  tab.resize(1000, 860)
+  tab.set_reduced_motion(true)
+  tab.set_frame_rate(10)
+  tab.visit("/")
+  wait(300ms)
+  tab
+}
+
+// The color that's drawn at a point of the garden. The canvas is 1000 pixels wide and tall enough
+// for a pixel to be a unit, and its bottom left corner is at (-90, -45).
+pub fn color_of(tab: BrowserTab, at: Point) -> TestColor {
+  canvas = tab.bounding_box(css("canvas"))
+  expect canvas.width == 1000.0 and canvas.height >= 650.0
+  tab.color_at(css("canvas"), at.x + 90.0, canvas.height - 45.0 - at.y)
+}
+
+pub fn is_bark(color: TestColor) -> Bool { color.b < color.g < color.r < 155 }
