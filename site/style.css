@@ -31,3 +31,6 @@ h1 { margin: 0 auto 0 0; font-size: clamp(1rem, 4vw, 1.4rem); white-space: nowra
 .stage { position: relative }
 
 canvas { position: absolute; inset: 0; width: 100%; height: 100% }
+
+.gold { --side: #ffc928; --on-side: #3a2a00 }
+.berry { --side: #d12a77; --on-side: #fff }

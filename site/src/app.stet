@@ -1,8 +1,10 @@
+import ./controls { Controls }
 import ./stage { Stage }
 
 view Page() {
   <main class="game light">
     <header><h1>"Snakes over the Rungs"</h1></header>
     <div class="stage"><Stage/></div>
+    <Controls/>
   </main>
 }

@@ -22,3 +22,20 @@ pub fn color_of(tab: BrowserTab, at: Point) -> TestColor {
 }
 
 pub fn is_bark(color: TestColor) -> Bool { color.b < color.g < color.r < 155 }
+
+pub fn is_snake(color: TestColor) -> Bool {
+  color.g > color.r + 35 and color.g > color.b + 20 and color.r < 160
+}
+
+// Whether any of a snake's green is drawn within a few units of a point.
+pub fn shows_snake_near(tab: BrowserTab, at: Point) -> Bool {
+  [-4.0, 0.0, 4.0].any(x => [-4.0, 0.0, 4.0].any(y => is_snake(color_of(tab, at + Point { x, y }))))
+}
+
+pub fn set_aim(tab: BrowserTab, arc: Int, power: Int, tumble: Int) {
+  tab.type("Arc", "{arc}")
+  tab.type("Power", "{power}")
+  tab.type("Tumble", "{tumble}")
+}
+
+pub fn can_toss(tab: BrowserTab) -> Bool { tab.attribute(css(".toss"), "aria-disabled") == "false" }

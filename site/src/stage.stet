@@ -2,8 +2,8 @@
 import browser
 import ./art/scene
 import ./camera
-import ./game { Game }
 import ./plane { Point, point }
+import ./play
 
 pub view Stage() {
   <canvas role="img" aria-label="The garden" on.mount={await animate(element)}></canvas>
@@ -11,10 +11,15 @@ pub view Stage() {
 
 fn animate(canvas: HTMLCanvasElement) {
   pen = canvas.get_context("2d") else return
-  game = Game(true)
+  var last_frame = await Window.next_frame()
   loop {
     now = await Window.next_frame()
-    scene.draw(pen, camera.whole_garden.fitted_to(fit_pixels(canvas)), game, now / 1000.0)
+
+    // A hidden tab gets no frames, so a long gap counts as a short one.
+    seconds = min(now - last_frame, 100.0) / 1000.0
+    last_frame = now
+    play.advance(seconds)
+    scene.draw(pen, camera.whole_garden.fitted_to(fit_pixels(canvas)), play.game, now / 1000.0)
   }
 }
 

@@ -1,14 +1,67 @@
 // Puts the whole picture together, from back to front.
 import browser
+import ../aim { held_pose }
 import ../camera { Frame }
+import ../depth { depths }
 import ../game { Game }
+import ../perch { Branch }
+import ../plane { Point, distance, point }
 import ./brush { Pen }
 import ./scenery
-import ./tree
+import ./snake_art { Figure }
+import ./thrower
+import ./tree { nearer }
 
 pub fn draw(pen: Pen, frame: Frame, game: Game, seconds: F64) {
   brush.look_through(pen, frame)
   scenery.draw(pen, frame, game.perch, seconds)
   tree.draw_behind(pen, game.perch, seconds)
-  for branch in game.yard.branches { tree.draw_rung(pen, branch) }
+  draw_thrower(pen, game)
+  draw_snakes_and_rungs(pen, game)
+}
+
+fn draw_thrower(pen: Pen, game: Game) {
+  if game.phase == :aiming {
+    thrower.draw(pen, game.next_thrower(), 0.0)
+    Figure { beads: held_pose, side: game.next_thrower() }.draw(pen, _ => true)
+  } else if game.throwers.last() is some(side) {
+    thrower.draw(pen, side, min(game.yard.seconds_since_toss() * 2.0, 1.0))
+  }
+}
+
+// Half of each coil is hidden by its rung, so the other half is drawn again over the rung.
+fn draw_snakes_and_rungs(pen: Pen, game: Game) {
+  (snakes, branches) = (game.yard.snakes, game.yard.branches)
+  figures = figures_of(game)
+  for figure in figures { draw_shadow(pen, figure.beads) }
+  for figure in figures { figure.draw(pen, _ => true) }
+  for branch in branches { tree.draw_rung(pen, branch) }
+  for i, figure in figures {
+    beads = snakes[i].body.beads
+    figure.draw(pen, bead => branches.any(branch => is_before_rung(beads[bead], branch)))
+  }
+}
+
+fn is_before_rung(bead: Point, branch: Branch) -> Bool {
+  distance(bead, branch.center) < 40.0 and (bead - branch.center).dot(nearer) < 2.0
+}
+
+fn figures_of(game: Game) -> List<Figure> {
+  snakes = game.yard.snakes
+  all_depths = depths(snakes, game.yard.branches)
+  seen = List.filled_by(snakes.size, i => {
+    List.filled_by(
+      all_depths[i].size,
+      bead => snakes[i].body.beads[bead] + nearer * all_depths[i][bead],
+    )
+  })
+
+  List.filled_by(snakes.size, i => {
+    prey = snakes[i].bite.map(bitten => seen[bitten.snake][bitten.bead])
+    Figure { beads: seen[i], side: game.throwers[i], prey }
+  })
+}
+
+fn draw_shadow(pen: Pen, beads: [Point]) {
+  brush.line(pen, beads.map(bead => point(bead.x, -1.5)), 6.0, "#3d521c24")
 }

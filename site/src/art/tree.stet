@@ -10,7 +10,7 @@ import ./brush { Pen }
 pub const nearer = point(-0.95, -0.31)
 
 // How far a rung runs on each side of the plane of play.
-const rung_reach = 24.0
+const rung_reach = 27.0
 
 const bark = "#a3846d"
 const bark_shade = "#917260"

@@ -1,0 +1,57 @@
+// The sliders and the button under the garden.
+import ./aim { Aim, Tumble }
+import ./play
+
+pub view Controls() {
+  <form class="controls" on.submit={play.toss()}>
+    <fieldset>
+      <Slider
+        label="Arc"
+        reading="{play.aim.degrees}°"
+        least={15}
+        most={80}
+        setting={play.aim.degrees}
+        on.slide={play.set_aim(Aim { ..play.aim, degrees: value })}
+      />
+      <Slider
+        label="Power"
+        reading="{play.aim.power}%"
+        least={0}
+        most={100}
+        setting={play.aim.power}
+        on.slide={play.set_aim(Aim { ..play.aim, power: value })}
+      />
+      <Slider
+        label="Tumble"
+        reading={describe_tumble(play.aim)}
+        least={-24}
+        most={24}
+        setting={play.aim.tumble}
+        on.slide={play.set_aim(Aim { ..play.aim, tumble: value })}
+      />
+      // A button that was really disabled would lose the focus at every toss.
+      <button class="toss {play.thrower.name}" aria-disabled={not play.can_toss}>"Toss"</button>
+    </fieldset>
+  </form>
+}
+
+view Slider(label: Str, reading: Str, least: Int, most: Int, setting: Int, on.slide: Int) {
+  <label class="slider">
+    <span>{label}</span>
+    <span class="reading">{reading}</span>
+    <input
+      type="range"
+      aria-label={label}
+      aria-valuetext={reading}
+      min={least}
+      max={most}
+      value={setting}
+      on.input={on.slide(value)}
+    />
+  </label>
+}
+
+fn describe_tumble(aim: Aim) -> Text {
+  if aim.tumble == 0 { return "none" }
+  "{aim.turns_a_second().abs().to_fixed(2)} {if aim.tumble > 0 { "back" } else { "forward" }}"
+}

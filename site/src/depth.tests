@@ -1,0 +1,14 @@
+import ./plane { heading, point }
+
+const post = Branch { center: point(0.0, 0.0), radius: 4.0, worth: 1 }
+
+test "two coils lie side by side, about the plane of play" {
+  found = depths_of(List.filled_by(17, i => heading(F64(i * 45).to_radians()) * 7.0), [post])
+  expect found[0].is_near(-9.0, 0.001) and found[8].is_near(0.0, 0.001)
+  expect found[16].is_near(9.0, 0.001)
+}
+
+test "a snake that's far from every branch stays in the plane" {
+  found = depths_of(List.filled_by(41, i => point(F64(i) * 5.0 - 100.0, 40.0)), [post])
+  expect found.all(depth => depth == 0.0)
+}

@@ -1,0 +1,36 @@
+// The game that's being played, and what the player can do to it.
+import ./aim { Aim }
+import ./game { Game }
+import ./scorecard { Side }
+import ./yard { tick_seconds }
+
+// This one coils round the apple tree's lowest branch, so that a first toss shows what's possible.
+const first_aim = Aim { degrees: 45, power: 26, tumble: 8 }
+
+pub var game = Game(true)
+
+// Each side keeps its own aim, to improve on at its next turn.
+var aims = [first_aim, first_aim]
+
+// Time that has passed, but is too short for a tick.
+var spare_seconds = 0.0
+
+pub live phase = @game.phase
+pub live thrower = @game.next_thrower()
+pub live aim = @aims[Int(@thrower)]
+pub live can_toss = @phase == :aiming
+
+// The next toss can be aimed while the last is still settling.
+pub fn set_aim(chosen: Aim) { @aims[Int(@thrower)] = chosen }
+
+pub fn toss() {
+  if @can_toss { @game.toss(@aim) }
+}
+
+// Moves the game on by some seconds of its own time.
+pub fn advance(seconds: F64) {
+  if @phase != :moving { return }
+  ticks = ((@spare_seconds + seconds) / tick_seconds).floor()
+  @spare_seconds += seconds - ticks * tick_seconds
+  for _ in 0..ticks.to_int_clamped(0, 1000) { @game.tick() }
+}
