@@ -28,9 +28,9 @@ body { margin: 0; background: var(--hedge) }
 
 h1 { margin: 0 auto 0 0; font-size: clamp(1rem, 4vw, 1.4rem); white-space: nowrap }
 
-.stage { position: relative }
+.stage { position: relative; overflow: hidden; user-select: none }
 
-canvas { position: absolute; inset: 0; width: 100%; height: 100% }
+canvas { position: absolute; inset: 0; width: 100%; height: 100%; touch-action: none; cursor: crosshair }
 
 .gold { --side: #ffc928; --on-side: #3a2a00 }
 .berry { --side: #d12a77; --on-side: #fff }

@@ -11,6 +11,7 @@ pub var game = Game(true)
 
 // Each side keeps its own aim, to improve on at its next turn.
 var aims = [first_aim, first_aim]
+var last_tosses: [Aim?; 2] = [none, none]
 
 // Time that has passed, but is too short for a tick.
 var spare_seconds = 0.0
@@ -18,13 +19,24 @@ var spare_seconds = 0.0
 pub live phase = @game.phase
 pub live thrower = @game.next_thrower()
 pub live aim = @aims[Int(@thrower)]
+pub live last_toss = @last_tosses[Int(@thrower)]
 pub live can_toss = @phase == :aiming
 
 // The next toss can be aimed while the last is still settling.
 pub fn set_aim(chosen: Aim) { @aims[Int(@thrower)] = chosen }
 
+pub fn nudge_aim(degrees: Int = 0, power: Int = 0, tumble: Int = 0) {
+  set_aim(Aim {
+    degrees: (@aim.degrees + degrees).clamp(15, 80),
+    power: (@aim.power + power).clamp(0, 100),
+    tumble: (@aim.tumble + tumble).clamp(-24, 24),
+  })
+}
+
 pub fn toss() {
-  if @can_toss { @game.toss(@aim) }
+  if not @can_toss { return }
+  @last_tosses[Int(@thrower)] = @aim
+  @game.toss(@aim)
 }
 
 // Moves the game on by some seconds of its own time.

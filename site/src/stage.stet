@@ -1,12 +1,23 @@
 // The canvas, and the loop that draws on it.
 import browser
-import ./art/scene
+import ./art/scene { Aiming }
 import ./camera
+import ./drag
 import ./plane { Point, point }
 import ./play
 
 pub view Stage() {
-  <canvas role="img" aria-label="The garden" on.mount={await animate(element)}></canvas>
+  <canvas
+    role="img"
+    aria-label="The garden"
+    on.mount={await animate(element)}
+    on.pointerdown={drag.begin(event)}
+    on.pointermove={drag.follow(event)}
+    on.pointerup={drag.release(event)}
+    on.pointercancel={drag.cancel()}
+    on.wheel={drag.turn_wheel(event)}
+  ></canvas>
+  <drag.Band/>
 }
 
 fn animate(canvas: HTMLCanvasElement) {
@@ -19,7 +30,14 @@ fn animate(canvas: HTMLCanvasElement) {
     seconds = min(now - last_frame, 100.0) / 1000.0
     last_frame = now
     play.advance(seconds)
-    scene.draw(pen, camera.whole_garden.fitted_to(fit_pixels(canvas)), play.game, now / 1000.0)
+    aiming = if play.can_toss { Aiming { aim: play.aim, last_toss: play.last_toss } } else { none }
+    scene.draw(
+      pen,
+      camera.whole_garden.fitted_to(fit_pixels(canvas)),
+      play.game,
+      aiming,
+      now / 1000.0,
+    )
   }
 }
 

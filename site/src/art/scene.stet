@@ -1,21 +1,27 @@
 // Puts the whole picture together, from back to front.
 import browser
-import ../aim { held_pose }
+import ../aim { Aim, held_pose }
 import ../camera { Frame }
 import ../depth { depths }
 import ../game { Game }
 import ../perch { Branch }
 import ../plane { Point, distance, point }
 import ./brush { Pen }
+import ./guide
 import ./scenery
 import ./snake_art { Figure }
 import ./thrower
 import ./tree { nearer }
 
-pub fn draw(pen: Pen, frame: Frame, game: Game, seconds: F64) {
+// The toss that a player is lining up, and their last one at this perch.
+pub data Aiming { aim: Aim, last_toss: Aim? }
+
+pub fn draw(pen: Pen, frame: Frame, game: Game, aiming: Aiming?, seconds: F64) {
   brush.look_through(pen, frame)
   scenery.draw(pen, frame, game.perch, seconds)
   tree.draw_behind(pen, game.perch, seconds)
+  if aiming?.last_toss is some(aim) { guide.draw_trail(pen, aim) }
+  if aiming?.aim is some(aim) { guide.draw(pen, aim) }
   draw_thrower(pen, game)
   draw_snakes_and_rungs(pen, game)
 }

@@ -1,0 +1,59 @@
+import test_tabs { BrowserTab, css, wait }
+import ./page_helpers { can_toss, color_of, open_game, set_aim }
+
+with test_tabs
+
+fn readings(tab: BrowserTab) -> List<Text> { tab.texts(css(".reading")) }
+
+// The pull is 200 pixels long, at 37°. Less its slack, that's 71% of the full 260.
+fn pull_back(tab: BrowserTab) {
+  tab.point_at(css("canvas"), 500.0, 300.0)
+  tab.pointer_down()
+  tab.point_at(css("canvas"), 340.0, 420.0)
+}
+
+test "a drag sets the arc and the power, and letting go tosses" {
+  tab = open_game()
+  pull_back(tab)
+  expect readings(tab) == ["37°", "71%", "0.40 back"] and can_toss(tab)
+  expect tab.count(css(".band")) == 1
+  tab.pointer_up()
+  expect not can_toss(tab) and tab.count(css(".band")) == 0
+}
+
+test "a click, or a drag that's taken back, tosses nothing and keeps the aim" {
+  tab = open_game()
+  tab.click(css("canvas"))
+  pull_back(tab)
+  tab.point_at(css("canvas"), 503.0, 302.0)
+  tab.pointer_up()
+  expect readings(tab) == ["45°", "26%", "0.40 back"] and can_toss(tab)
+}
+
+test "a second finger neither aims nor tosses, and a touch that's canceled keeps the aim" {
+  tab = open_game(has_touch_screen: true)
+  tab.finger_down(css("canvas"), 500.0, 300.0)
+  tab.finger_move(css("canvas"), 340.0, 420.0)
+  tab.finger_down(css("canvas"), 700.0, 300.0, finger: 2)
+  tab.finger_move(css("canvas"), 700.0, 500.0, finger: 2)
+  tab.finger_up(finger: 2)
+  expect readings(tab) == ["37°", "71%", "0.40 back"] and can_toss(tab)
+  tab.cancel_touch()
+  expect readings(tab) == ["45°", "26%", "0.40 back"] and can_toss(tab)
+}
+
+test "the wheel sets the tumble" {
+  tab = open_game()
+  tab.scroll_by(css("canvas"), 0.0, 100.0)
+  expect readings(tab) == ["45°", "26%", "0.35 back"]
+}
+
+test "the guide's dots follow the arc that's set" {
+  // At 45° and a speed of 500, the center goes from (40, 115.1) to (216.8, 214.4) in half a second.
+  tab = open_game()
+  dot = point(216.8, 214.4)
+  expect color_of(tab, dot).b < 250
+  set_aim(tab, 45, 0, 0)
+  wait(200ms)
+  expect color_of(tab, dot).b == 255
+}

@@ -1,0 +1,15 @@
+// Aiming by a drag, as with a slingshot. Its slope sets the arc, and its length the power.
+import ./aim { Aim }
+import ./plane { Point }
+
+// A drag shorter than this many pixels is a click, or has been taken back.
+const slack = 16.0
+
+// `reach` is how many pixels give full power. Someone who drags toward the tree means the same as
+// someone who pulls away from it, so the drag's direction doesn't matter.
+pub fn pulled(aim: Aim, drag: Point, reach: F64) -> Aim? {
+  if drag.length() < slack { return none }
+  degrees = drag.y.abs().atan2(drag.x.abs()).to_degrees().round().to_int_clamped(15, 80)
+  power = ((drag.length() - slack) / reach * 100.0).round().to_int_clamped(0, 100)
+  Aim { ..aim, degrees, power }
+}
