@@ -10,6 +10,8 @@ data Drag { pointer: Int, from: Point, to: Point, aim_before: Aim, is_taut: Bool
 var current: Drag? = none
 var wheel_pixels = 0.0
 
+pub live is_dragging = @current is not none
+
 // A second finger is ignored.
 pub fn begin(event: PointerEvent) {
   if event.button != 0 or @current is not none { return }

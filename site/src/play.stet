@@ -1,5 +1,6 @@
 // The game that's being played, and what the player can do to it.
 import ./aim { Aim }
+import ./director
 import ./game { Game }
 import ./scorecard { Side }
 import ./yard { tick_seconds }
@@ -15,6 +16,7 @@ var last_tosses: [Aim?; 2] = [none, none]
 
 // Time that has passed, but is too short for a tick.
 var spare_seconds = 0.0
+pub var seconds_at_rest = 0.0
 
 pub live phase = @game.phase
 pub live thrower = @game.next_thrower()
@@ -39,10 +41,17 @@ pub fn toss() {
   @game.toss(@aim)
 }
 
-// Moves the game on by some seconds of its own time.
+// Moves the game on by some real seconds.
 pub fn advance(seconds: F64) {
-  if @phase != :moving { return }
-  ticks = ((@spare_seconds + seconds) / tick_seconds).floor()
-  @spare_seconds += seconds - ticks * tick_seconds
-  for _ in 0..ticks.to_int_clamped(0, 1000) { @game.tick() }
+  if @phase != :moving {
+    @seconds_at_rest += seconds
+    return
+  }
+
+  @seconds_at_rest = 0.0
+  @spare_seconds += seconds * director.pace(@game.yard)
+  while @spare_seconds >= tick_seconds {
+    @spare_seconds -= tick_seconds
+    @game.tick()
+  }
 }

@@ -1,7 +1,8 @@
 // The canvas, and the loop that draws on it.
 import browser
 import ./art/scene { Aiming }
-import ./camera
+import ./camera { Shot, whole_garden }
+import ./director
 import ./drag
 import ./plane { Point, point }
 import ./play
@@ -22,6 +23,7 @@ pub view Stage() {
 
 fn animate(canvas: HTMLCanvasElement) {
   pen = canvas.get_context("2d") else return
+  var shot = whole_garden
   var last_frame = await Window.next_frame()
   loop {
     now = await Window.next_frame()
@@ -30,15 +32,26 @@ fn animate(canvas: HTMLCanvasElement) {
     seconds = min(now - last_frame, 100.0) / 1000.0
     last_frame = now
     play.advance(seconds)
-    aiming = if play.can_toss { Aiming { aim: play.aim, last_toss: play.last_toss } } else { none }
-    scene.draw(
-      pen,
-      camera.whole_garden.fitted_to(fit_pixels(canvas)),
-      play.game,
-      aiming,
-      now / 1000.0,
-    )
+
+    is_calm = Window.matches_media("(prefers-reduced-motion: reduce)")
+    shot = shot.eased_toward(if is_calm { whole_garden } else { wanted_shot() }, seconds)
+    breeze_seconds = if is_calm { 0.0 } else { now / 1000.0 }
+    scene.draw(pen, shot.fitted_to(fit_pixels(canvas)), play.game, aiming(), breeze_seconds)
   }
+}
+
+// The camera lingers on a snake that has come to rest, unless the player wants to get on.
+fn wanted_shot() -> Shot {
+  is_lingering = play.seconds_at_rest < 1.2 and not drag.is_dragging
+  if play.phase == :moving or is_lingering {
+    director.shot_of_latest_toss(play.game.yard)
+  } else {
+    whole_garden
+  }
+}
+
+fn aiming() -> Aiming? {
+  if play.can_toss { Aiming { aim: play.aim, last_toss: play.last_toss } } else { none }
 }
 
 // Gives the canvas a pixel for each of the screen's, and returns how many it has.
