@@ -2,12 +2,18 @@
 // branch for the picture, as real coils would lie.
 import ./coils { turns_along }
 import ./perch { Branch }
-import ./plane { Point, distance }
+import ./plane { Point, distance, point }
 import ./rope { head }
 import ./snake { Snake }
 
 // How far along its branch a snake goes in one turn.
-const pitch = 9.0
+const pitch = 10.0
+
+// Where something is drawn if it's one unit nearer to the viewer.
+pub const nearer = point(-0.95, -0.31)
+
+// A branch is seen from an angle, so a coil on it looks this much narrower than a circle.
+const foreshortening = 0.45
 
 // For each snake, how much nearer to the viewer each bead is than the plane of play.
 pub fn depths(snakes: [Snake], branches: [Branch]) -> List<List<F64>> {
@@ -28,9 +34,10 @@ fn depths_of(beads: [Point], branches: [Branch]) -> List<F64> {
   for branch in branches {
     turns = turns_along(beads, branch.center)
     var gone = 0.0
-    for i in 1..beads.size {
-      gone += (turns[i] - turns[i - 1]) * closeness(beads[i], branch) * pitch
-      along[i] += gone
+    for i, bead in beads {
+      weight = closeness(bead, branch)
+      if i > 0 { gone += (turns[i] - turns[i - 1]) * weight * pitch }
+      along[i] += gone - foreshortening * (bead - branch.center).dot(nearer) * weight
     }
   }
 
@@ -40,5 +47,5 @@ fn depths_of(beads: [Point], branches: [Branch]) -> List<F64> {
 
 // This falls from 1 beside the branch to 0 further off, so that a snake isn't bent by flying past.
 fn closeness(bead: Point, branch: Branch) -> F64 {
-  ((32.0 - distance(bead, branch.center)) / 12.0).clamp(0.0, 1.0)
+  ((31.0 - distance(bead, branch.center)) / 20.0).clamp(0.0, 1.0)
 }

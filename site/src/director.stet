@@ -6,7 +6,7 @@ import ./plane { distance, point }
 import ./rope { center_of_mass }
 import ./yard { Yard }
 
-const close_up = point(400.0, 330.0)
+const close_up = point(340.0, 280.0)
 const close_up_range = 170.0
 
 pub fn shot_of_latest_toss(yard: Yard) -> Shot {

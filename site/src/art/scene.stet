@@ -2,7 +2,7 @@
 import browser
 import ../aim { Aim, held_pose }
 import ../camera { Frame }
-import ../depth { depths }
+import ../depth { depths, nearer }
 import ../game { Game }
 import ../perch { Branch }
 import ../plane { Point, distance, point }
@@ -11,7 +11,7 @@ import ./guide
 import ./scenery
 import ./snake_art { Figure }
 import ./thrower
-import ./tree { nearer }
+import ./tree
 
 // The toss that a player is lining up, and their last one at this perch.
 pub data Aiming { aim: Aim, last_toss: Aim? }
@@ -21,7 +21,7 @@ pub fn draw(pen: Pen, frame: Frame, game: Game, aiming: Aiming?, seconds: F64) {
   scenery.draw(pen, frame, game.perch, seconds)
   tree.draw_behind(pen, game.perch, seconds)
   if aiming?.last_toss is some(aim) { guide.draw_trail(pen, aim) }
-  if aiming?.aim is some(aim) { guide.draw(pen, aim) }
+  if aiming?.aim is some(aim) { guide.draw(pen, aim, game.next_thrower()) }
   draw_thrower(pen, game)
   draw_snakes_and_rungs(pen, game)
 }
@@ -52,6 +52,10 @@ fn is_before_rung(bead: Point, branch: Branch) -> Bool {
   distance(bead, branch.center) < 40.0 and (bead - branch.center).dot(nearer) < 2.0
 }
 
+fn is_behind_rung(bead: Point, branch: Branch) -> Bool {
+  distance(bead, branch.center) < 11.0 and not is_before_rung(bead, branch)
+}
+
 fn figures_of(game: Game) -> List<Figure> {
   snakes = game.yard.snakes
   all_depths = depths(snakes, game.yard.branches)
@@ -64,7 +68,10 @@ fn figures_of(game: Game) -> List<Figure> {
 
   List.filled_by(snakes.size, i => {
     prey = snakes[i].bite.map(bitten => seen[bitten.snake][bitten.bead])
-    Figure { beads: seen[i], side: game.throwers[i], prey }
+    shaded = snakes[i].body.beads.map(
+      bead => game.yard.branches.any(branch => is_behind_rung(bead, branch))
+    )
+    Figure { beads: seen[i], side: game.throwers[i], prey, shaded }
   })
 }
 

@@ -6,7 +6,7 @@ import ../scorecard { Side }
 import ./brush { Pen }
 
 const outline = "#123f22"
-const green = "#2fa845"
+pub const green = "#2fa845"
 const sheen = "#9be67d"
 
 pub table color_of(side: Side) -> Str {
@@ -14,8 +14,9 @@ pub table color_of(side: Side) -> Str {
   :berry => "#e8418c"
 }
 
-// A snake as it's seen. `prey` is where its jaws are fastened.
-pub data Figure { beads: List<Point>, side: Side, prey: Point? = none }
+// A snake as it's seen. `prey` is where its jaws are fastened, and `shaded` marks the beads that
+// are behind a rung.
+pub data Figure { beads: List<Point>, side: Side, prey: Point? = none, shaded: List<Bool> = [] }
 
 // Draws the parts of the snake whose beads are chosen.
 pub fn Figure.draw(self, pen: Pen, is_chosen: fn(Int) -> Bool) {
@@ -37,7 +38,9 @@ fn Figure.draw_segment(self, pen: Pen, i: Int) {
   pen.quadratic_curve_to(at.x, at.y, to.x, to.y)
   brush.stroke(pen, width + 1.6, outline, cap: :butt)
   brush.stroke(pen, width, if i % 5 == 3 { color_of(@side) } else { green })
-  if i % 5 != 3 {
+  if @shaded.get(i) == true {
+    brush.stroke(pen, width, "#0b2e1890")
+  } else if i % 5 != 3 {
     brush.disc(pen, between(at, to, 0.3) + point(-0.5, 0.6), width * 0.15, sheen)
   }
 }

@@ -2,15 +2,13 @@
 // that comes through that plane toward the viewer.
 import browser
 import random
+import ../depth { nearer }
 import ../perch { Branch, Perch }
 import ../plane { Point, between, heading, point }
 import ./brush { Pen }
 
-// Where something is drawn if it's one unit nearer to the viewer.
-pub const nearer = point(-0.95, -0.31)
-
 // How far a rung runs on each side of the plane of play.
-const rung_reach = 27.0
+const rung_reach = 29.0
 
 const bark = "#a3846d"
 const bark_shade = "#917260"
