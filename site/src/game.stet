@@ -22,6 +22,9 @@ pub fn Game.round_number(self) -> Int { Int(@perch) + 1 }
 
 pub fn Game.next_thrower(self) -> Side { @card.thrower(@throwers.size) }
 
+// Who made a toss of this round, or is going to.
+pub fn Game.thrower_of(self, toss: Size) -> Side { @throwers.get(toss) else @card.thrower(toss) }
+
 // The points that are on the perch, and could still be knocked off it.
 pub fn Game.at_stake(self) -> Tally {
   if @phase is :aiming | :moving { @card.tally(@yard.scores) } else { Tally {} }

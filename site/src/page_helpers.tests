@@ -1,5 +1,5 @@
 // Steps and questions that the page's tests share.
-import test_tabs { BrowserTab, TestColor, css, open_blank_tab, wait }
+import test_tabs { BrowserTab, TestColor, becomes_true, css, open_blank_tab, wait }
 import ./plane { Point }
 
 // With less motion asked for, the camera stays on the whole garden, so `color_of` can find things.
@@ -40,3 +40,12 @@ pub fn set_aim(tab: BrowserTab, arc: Int, power: Int, tumble: Int) {
 }
 
 pub fn can_toss(tab: BrowserTab) -> Bool { tab.attribute(css(".toss"), "aria-disabled") == "false" }
+
+// Makes a toss, and waits for every snake to be still.
+pub fn toss(tab: BrowserTab, arc: Int, power: Int, tumble: Int) {
+  set_aim(tab, arc, power, tumble)
+  tab.click("Toss")
+  expect becomes_true(20s, () => news(tab) != "")
+}
+
+pub fn news(tab: BrowserTab) -> Text { tab.texts(css(".news")).join("") }

@@ -2,13 +2,20 @@
 import ./aim { Aim }
 import ./director
 import ./game { Game }
+import ./mode { Mode }
+import ./report
 import ./scorecard { Side }
 import ./yard { tick_seconds }
 
 // This one coils round the apple tree's lowest branch, so that a first toss shows what's possible.
 const first_aim = Aim { degrees: 45, power: 26, tumble: 8 }
 
-pub var game = Game(true)
+const first_news =
+  "Drag anywhere and let go to toss. Meet a branch side on, and the snake will coil."
+
+pub var mode = Mode.friends
+pub var game = Game(false)
+pub var news: Text = first_news
 
 // Each side keeps its own aim, to improve on at its next turn.
 var aims = [first_aim, first_aim]
@@ -19,6 +26,17 @@ var spare_seconds = 0.0
 pub var seconds_at_rest = 0.0
 
 pub live phase = @game.phase
+pub live scores = @game.yard.scores
+pub live banked = @game.card.banked()
+pub live at_stake = @game.at_stake()
+
+// The side that's aiming, or whose snake is still moving.
+pub live side_up: Side? = match @phase {
+  :aiming => @game.next_thrower()
+  :moving => @game.throwers.last()
+  :round_over | :game_over => none
+}
+
 pub live thrower = @game.next_thrower()
 pub live aim = @aims[Int(@thrower)]
 pub live last_toss = @last_tosses[Int(@thrower)]
@@ -39,6 +57,7 @@ pub fn toss() {
   if not @can_toss { return }
   @last_tosses[Int(@thrower)] = @aim
   @game.toss(@aim)
+  @news = ""
 }
 
 // Moves the game on by some real seconds.
@@ -50,8 +69,13 @@ pub fn advance(seconds: F64) {
 
   @seconds_at_rest = 0.0
   @spare_seconds += seconds * director.pace(@game.yard)
+  scores_before = copy @game.yard.scores
   while @spare_seconds >= tick_seconds {
     @spare_seconds -= tick_seconds
     @game.tick()
+  }
+
+  if @phase != :moving {
+    @news = report.of_toss(@mode, @game.throwers, scores_before, @scores)
   }
 }

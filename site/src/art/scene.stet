@@ -10,6 +10,7 @@ import ./brush { Pen }
 import ./guide
 import ./scenery
 import ./snake_art { Figure }
+import ./tags
 import ./thrower
 import ./tree
 
@@ -46,6 +47,8 @@ fn draw_snakes_and_rungs(pen: Pen, game: Game) {
     beads = snakes[i].body.beads
     figure.draw(pen, bead => branches.any(branch => is_before_rung(beads[bead], branch)))
   }
+
+  if game.yard.is_at_rest() { tags.draw(pen, figures, game.yard.scores) }
 }
 
 fn is_before_rung(bead: Point, branch: Branch) -> Bool {

@@ -1,0 +1,70 @@
+.scoreboard {
+  position: absolute;
+  inset: 0.75rem auto auto 1rem;
+  display: grid;
+  gap: 0.5rem;
+  justify-items: start;
+  width: min(26rem, 40%);
+  pointer-events: none;
+}
+
+.cards { display: flex; gap: 0.5rem; width: 100% }
+
+.side-card {
+  display: grid;
+  flex: 1;
+  grid-template-columns: 1fr auto;
+  align-items: center;
+  gap: 0 0.5rem;
+  max-width: 17rem;
+  padding: 0.5rem 0.7rem 0.35rem;
+  border-radius: var(--radius);
+  background: color-mix(in srgb, var(--cream) 88%, transparent);
+  box-shadow: 0 2px 8px #1f3d2a22;
+}
+
+.up { outline: 3px solid var(--side); background: var(--cream) }
+
+h2 { margin: 0; font-size: 1.05rem }
+
+.total { grid-area: 2 / 1 / 3 / 3; display: flex; align-items: baseline; gap: 0.5rem; margin: 0 }
+.banked { font-size: 1.7rem; line-height: 1.2; font-variant-numeric: tabular-nums }
+.at-stake { color: #24663a; font-weight: 600; white-space: nowrap }
+
+.chips { display: flex; gap: 0.2rem; margin: 0; padding: 0; list-style: none }
+
+li {
+  display: grid;
+  place-items: center;
+  width: 1.5rem;
+  height: 1.5rem;
+  margin: 0;
+  border: 2px dotted var(--side);
+  border-radius: 50%;
+  font-size: 0.85rem;
+  font-weight: 700;
+  line-height: 1;
+}
+
+.thrown { border: 0; background: #e3dfd0; color: #5c594d }
+.scoring { background: var(--side); color: var(--on-side) }
+
+.news {
+  margin: 0;
+  padding: 0.45rem 0.75rem;
+  border-radius: var(--radius);
+  background: #1f3d2ae0;
+  color: var(--cream);
+  font-size: 0.95rem;
+}
+
+.news:empty { padding: 0 }
+
+@media (width < 44rem) and (orientation: portrait) {
+  .scoreboard { inset: 0.6rem 0.6rem auto; width: auto }
+}
+
+@media (height < 30rem) {
+  .banked { font-size: 1.2rem }
+  .news { font-size: 0.8rem }
+}

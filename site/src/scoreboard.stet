@@ -1,0 +1,35 @@
+// Each side's points, and a line on what has just happened.
+import ./play
+import ./scorecard { Side, tosses_per_round }
+
+pub view Scoreboard() {
+  <section class="scoreboard" aria-label="Score">
+    <div class="cards">
+      for side in play.mode.sides() { <Card side={side}/> }
+    </div>
+    <p class="news" role="status">{play.news}</p>
+  </section>
+}
+
+view Card(side: Side) {
+  <div class="side-card {side.name}" class.up={play.side_up == side}>
+    <h2>{play.mode.name_of(side)}</h2>
+    <p class="total">
+      <b class="banked">"{play.banked.of(side)}"</b>
+      if play.at_stake.of(side) > 0 {
+        <span class="at-stake">"+{play.at_stake.of(side)} at stake"</span>
+      }
+    </p>
+    <ol class="chips" aria-label="Snakes this round">
+      for toss in 0..tosses_per_round if play.game.thrower_of(toss) == side { <Chip toss={toss}/> }
+    </ol>
+  </div>
+}
+
+view Chip(toss: Int) {
+  if play.scores.get(toss) is some(score) {
+    <li class="thrown" class.scoring={score.points() > 0}>"{score.points()}"</li>
+  } else {
+    <li aria-label="To come"></li>
+  }
+}

@@ -1,0 +1,36 @@
+import test_tabs { css }
+import ./page_helpers { news, open_game, toss }
+
+with test_tabs
+
+test "each side's card has its own snakes, and their sum is at stake" {
+  tab = open_game()
+  expect tab.texts(css(".banked")) == ["0", "0"] and tab.count(css(".chips li")) == 6
+  toss(tab, 45, 26, 8)
+  expect news(tab) == "Gold’s snake scores 4: 1 for the branch, and 3 coils."
+  expect tab.texts(css(".up h2")) == ["Berry"]
+  toss(tab, 55, 66, 8)
+  toss(tab, 55, 50, 6)
+  expect news(tab)
+    == "Gold’s snake hangs on another and scores 3: 3 for the branch, and no full coil."
+  expect tab.texts(css(".gold .thrown")) == ["4", "3"] and tab.texts(css(".berry .thrown")) == ["6"]
+  expect tab.texts(css(".at-stake")) == ["+7 at stake", "+6 at stake"]
+  expect tab.texts(css(".banked")) == ["0", "0"]
+}
+
+test "a snake that's unwound loses its points on the board" {
+  tab = open_game()
+  toss(tab, 45, 26, 8)
+  toss(tab, 45, 26, 8)
+  expect news(tab).ends_with("Gold’s first snake drops from 4 to 2.")
+  expect tab.texts(css(".gold .thrown")) == ["2"]
+    and tab.texts(css(".gold .at-stake")) == ["+2 at stake"]
+}
+
+test "each side keeps its own aim" {
+  tab = open_game()
+  toss(tab, 80, 0, 0)
+  expect tab.texts(css(".reading")) == ["45°", "26%", "0.40 back"]
+  toss(tab, 79, 1, 1)
+  expect tab.texts(css(".reading")) == ["80°", "0%", "none"]
+}
