@@ -26,7 +26,9 @@ body { margin: 0; background: var(--hedge) }
   color: var(--cream);
 }
 
-h1 { margin: 0 auto 0 0; font-size: clamp(1rem, 4vw, 1.4rem); white-space: nowrap }
+h1 { margin: 0; font-size: clamp(1rem, 4vw, 1.4rem); white-space: nowrap }
+
+.round { margin: 0 auto 0 1rem; color: #bfe3b0; white-space: nowrap }
 
 .stage { position: relative; overflow: hidden; user-select: none }
 

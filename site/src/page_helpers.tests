@@ -49,3 +49,7 @@ pub fn toss(tab: BrowserTab, arc: Int, power: Int, tumble: Int) {
 }
 
 pub fn news(tab: BrowserTab) -> Text { tab.texts(css(".news")).join("") }
+
+pub fn miss(tab: BrowserTab, times: Int) {
+  for _ in 0..times { toss(tab, 80, 0, 0) }
+}

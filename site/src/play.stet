@@ -26,6 +26,9 @@ var spare_seconds = 0.0
 pub var seconds_at_rest = 0.0
 
 pub live phase = @game.phase
+pub live perch = @game.perch
+pub live round_number = @game.round_number()
+pub live rounds = @game.card.rounds
 pub live scores = @game.yard.scores
 pub live banked = @game.card.banked()
 pub live at_stake = @game.at_stake()
@@ -41,6 +44,21 @@ pub live thrower = @game.next_thrower()
 pub live aim = @aims[Int(@thrower)]
 pub live last_toss = @last_tosses[Int(@thrower)]
 pub live can_toss = @phase == :aiming
+
+pub fn start_game(chosen: Mode) {
+  @mode = chosen
+  @game = Game(chosen == :solo)
+  @aims = [first_aim, first_aim]
+  @last_tosses = [none, none]
+  @news = first_news
+}
+
+pub fn start_next_round() {
+  if @phase != :round_over { return }
+  @game.start_next_round()
+  @last_tosses = [none, none]
+  @news = "{@mode.possessive_of(@thrower)} toss opens round {@round_number}."
+}
 
 // The next toss can be aimed while the last is still settling.
 pub fn set_aim(chosen: Aim) { @aims[Int(@thrower)] = chosen }

@@ -1,6 +1,7 @@
 // Each side's points, and a line on what has just happened.
 import ./play
 import ./scorecard { Side, tosses_per_round }
+import ./summary { Summary }
 
 pub view Scoreboard() {
   <section class="scoreboard" aria-label="Score">
@@ -8,6 +9,7 @@ pub view Scoreboard() {
       for side in play.mode.sides() { <Card side={side}/> }
     </div>
     <p class="news" role="status">{play.news}</p>
+    if play.phase is :round_over | :game_over { <Summary/> }
   </section>
 }
 

@@ -1,0 +1,28 @@
+.summary {
+  display: grid;
+  gap: 0.6rem;
+  width: 100%;
+  padding: 0.8rem 1rem 1rem;
+  border-radius: var(--radius);
+  background: var(--cream);
+  box-shadow: 0 6px 24px #1f3d2a44;
+  pointer-events: auto;
+}
+
+h2 { margin: 0; font-size: 1.4rem }
+ol { display: grid; gap: 0.3rem; margin: 0; padding: 0 }
+li { display: flex; align-items: center; gap: 0.4rem; margin: 0 }
+.perch { margin-right: auto }
+
+.points {
+  min-width: 2.4rem;
+  border-radius: 1rem;
+  background: var(--side);
+  color: var(--on-side);
+  text-align: center;
+}
+
+/* A short screen has no room for it under the cards, so it goes over them. */
+@media (height < 36rem) {
+  .summary { position: absolute; top: 0; gap: 0.4rem; padding: 0.5rem 0.8rem 0.7rem }
+}

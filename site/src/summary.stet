@@ -1,0 +1,38 @@
+// The card that ends a round, or the game. It isn't a dialog, since the perch should stay in sight.
+import ./perch { Perch }
+import ./play
+import ./report
+import ./scorecard { Tally }
+
+pub view Summary() {
+  live is_last = play.phase == :game_over
+
+  <section class="summary" aria-label="Summary">
+    <h2>
+      if @is_last {
+        {report.of_game(play.mode, play.banked)}
+      } else {
+        "Round {play.round_number} is banked"
+      }
+    </h2>
+    <ol>
+      for i, tally in play.rounds key i { <Round perch={Perch.all[i]} tally={tally}/> }
+    </ol>
+    if @is_last {
+      <button class="primary" autofocus on.click={play.start_game(play.mode)}>"Play again"</button>
+    } else {
+      <button class="primary" autofocus on.click={play.start_next_round()}>"Next round"</button>
+    }
+  </section>
+}
+
+view Round(perch: Perch, tally: Tally) {
+  <li>
+    <span class="perch">{perch.title}</span>
+    for side in play.mode.sides() {
+      <b class="points {side.name}">
+        <span class="sr-only">"{play.mode.name_of(side)} "</span>"{tally.of(side)}"
+      </b>
+    }
+  </li>
+}
