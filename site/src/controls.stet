@@ -30,7 +30,7 @@ pub view Controls() {
         on.slide={play.set_aim(Aim { ..play.aim, tumble: value })}
       />
       // A button that was really disabled would lose the focus at every toss.
-      <button class="toss {play.thrower.name}" aria-disabled={not play.can_toss}>"Toss"</button>
+      <button class="toss {play.aimer.name}" aria-disabled={not play.can_toss}>"Toss"</button>
     </fieldset>
   </form>
 }

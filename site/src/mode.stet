@@ -1,12 +1,17 @@
 // Who is playing, and what the page calls them.
 import ./scorecard { Side }
 
-pub type Mode = friends | solo
+pub table Mode | title: Str      | blurb: Str {
+  rival        | "Against Robin" | "Take turns with the computer, three snakes each."
+  friends      | "Two players"   | "Take turns with a friend on this screen."
+  solo         | "Solo"          | "All six snakes are yours, to spoil or to spare."
+}
 
 pub table Mode.name_of(self, side: Side) -> Str {
   :friends | :gold  => "Gold"
   :friends | :berry => "Berry"
-  :solo    | _      => "You"
+  :rival   | :berry => "Robin"
+  _        | _      => "You"
 }
 
 pub fn Mode.possessive_of(self, side: Side) -> Text {

@@ -3,13 +3,15 @@ import test_tabs { BrowserTab, TestColor, becomes_true, css, open_blank_tab, wai
 import ./plane { Point }
 
 // With less motion asked for, the camera stays on the whole garden, so `color_of` can find things.
-pub fn open_game(has_touch_screen: Bool = false) -> BrowserTab {
+pub fn open_game(mode: Str = "Two players", has_touch_screen: Bool = false) -> BrowserTab {
   tab = open_blank_tab()
   tab.resize(1000, 860)
   tab.set_reduced_motion(true)
   tab.set_frame_rate(10)
   if has_touch_screen { tab.add_touch_screen() }
   tab.visit("/")
+  tab.click("New game")
+  tab.click(mode)
   wait(300ms)
   tab
 }

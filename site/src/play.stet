@@ -1,9 +1,11 @@
 // The game that's being played, and what the player can do to it.
+import random
 import ./aim { Aim }
 import ./director
 import ./game { Game }
 import ./mode { Mode }
 import ./report
+import ./rival
 import ./scorecard { Side }
 import ./yard { tick_seconds }
 
@@ -13,13 +15,14 @@ const first_aim = Aim { degrees: 45, power: 26, tumble: 8 }
 const first_news =
   "Drag anywhere and let go to toss. Meet a branch side on, and the snake will coil."
 
-pub var mode = Mode.friends
+pub var mode = Mode.rival
 pub var game = Game(false)
 pub var news: Text = first_news
 
 // Each side keeps its own aim, to improve on at its next turn.
 var aims = [first_aim, first_aim]
 var last_tosses: [Aim?; 2] = [none, none]
+pub var rivals_aim = first_aim
 
 // Time that has passed, but is too short for a tick.
 var spare_seconds = 0.0
@@ -40,10 +43,16 @@ pub live side_up: Side? = match @phase {
   :round_over | :game_over => none
 }
 
-pub live thrower = @game.next_thrower()
-pub live aim = @aims[Int(@thrower)]
-pub live last_toss = @last_tosses[Int(@thrower)]
-pub live can_toss = @phase == :aiming
+pub live is_under_way =
+  @phase != :game_over and (@round_number > 1 or not @game.throwers.is_empty())
+
+pub live is_rivals_turn = @mode == :rival and @phase == :aiming and @side_up == :berry
+pub live can_toss = @phase == :aiming and not @is_rivals_turn
+
+// The side that the sliders belong to, which is never Robin's.
+pub live aimer: Side = if @mode == :friends { @game.next_thrower() } else { :gold }
+pub live aim = @aims[Int(@aimer)]
+pub live last_toss = @last_tosses[Int(@aimer)]
 
 pub fn start_game(chosen: Mode) {
   @mode = chosen
@@ -57,11 +66,11 @@ pub fn start_next_round() {
   if @phase != :round_over { return }
   @game.start_next_round()
   @last_tosses = [none, none]
-  @news = "{@mode.possessive_of(@thrower)} toss opens round {@round_number}."
+  @news = "{@mode.possessive_of(@game.next_thrower())} toss opens round {@round_number}."
 }
 
 // The next toss can be aimed while the last is still settling.
-pub fn set_aim(chosen: Aim) { @aims[Int(@thrower)] = chosen }
+pub fn set_aim(chosen: Aim) { @aims[Int(@aimer)] = chosen }
 
 pub fn nudge_aim(degrees: Int = 0, power: Int = 0, tumble: Int = 0) {
   set_aim(Aim {
@@ -73,9 +82,24 @@ pub fn nudge_aim(degrees: Int = 0, power: Int = 0, tumble: Int = 0) {
 
 pub fn toss() {
   if not @can_toss { return }
-  @last_tosses[Int(@thrower)] = @aim
-  @game.toss(@aim)
+  @last_tosses[Int(@aimer)] = @aim
+  launch(@aim)
+}
+
+fn launch(chosen: Aim) {
+  @game.toss(chosen)
   @news = ""
+}
+
+// Robin takes long enough for the last toss to be read about, and shows its aim meanwhile.
+task play_for_rival {
+  run while @is_rivals_turn
+
+  var rng = random.new(Random.below(1_000_000_000))
+  chosen = rival.choose(@game, edit rng)
+  @rivals_aim = chosen
+  await sleep(3s)
+  launch(chosen)
 }
 
 // Moves the game on by some real seconds.

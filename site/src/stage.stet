@@ -51,6 +51,7 @@ fn wanted_shot() -> Shot {
 }
 
 fn aiming() -> Aiming? {
+  if play.is_rivals_turn { return Aiming { aim: play.rivals_aim, last_toss: none } }
   if play.can_toss { Aiming { aim: play.aim, last_toss: play.last_toss } } else { none }
 }
 

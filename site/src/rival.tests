@@ -1,0 +1,49 @@
+import ./perch { Perch }
+import ./rope { head, tail }
+
+test "Robin's best toss reaches each branch of each perch, side on" {
+  for perch in Perch.all {
+    for target in perch.branches() {
+      aim = aim_at(target, perch.branches())
+      seconds = seconds_to(aim, target)
+      expect miss(aim, target) < 10.0
+      pose = aim.pose_after(seconds)
+      course = (aim.center_after(seconds + 0.01) - aim.center_after(seconds)).normalize_or_zero()
+      expect (pose[head] - pose[tail]).normalize_or_zero().dot(course).abs() < 0.3
+    }
+  }
+}
+
+test "Robin goes after the other side's snakes, and spares its own" {
+  var game = Game(false)
+  for aim in [
+    Aim { degrees: 45, power: 26, tumble: 8 },
+    Aim { degrees: 55, power: 66, tumble: 8 },
+    Aim { degrees: 80, power: 0 },
+  ] {
+    game.toss(aim)
+    while game.phase == :moving { game.tick() }
+  }
+
+  expect appeal(game, 0) > 1.0 and appeal(game, 1) == 2.0 and appeal(game, 2) < 3.0
+}
+
+// This also plays the physics through more tangles than the other tests do.
+test "when Robin plays itself, every toss settles, and most of them score" {
+  set_time_limit(120s)
+  var rng = random.new(each(1, 2, 3))
+  var game = Game(false), scoring = 0
+  while game.phase != :game_over {
+    game.start_next_round()
+    game.toss(choose(game, edit rng))
+    while game.phase == :moving { game.tick() }
+    expect game.yard.seconds_since_toss() <= 12.0
+    for i, snake in game.yard.snakes {
+      if snake.body.beads.all(bead => bead.y > 50.0) { expect game.yard.scores[i].points() > 0 }
+    }
+
+    if game.yard.scores.last()?.branch is not none { scoring += 1 }
+  }
+
+  expect scoring > 9
+}
