@@ -28,10 +28,11 @@ test "Robin goes after the other side's snakes, and spares its own" {
   expect appeal(game, 0) > 1.0 and appeal(game, 1) == 2.0 and appeal(game, 2) < 3.0
 }
 
-// This also plays the physics through more tangles than the other tests do.
+// This also plays the physics through more tangles than the other tests do. Seeds 12 and 13 once
+// left a loop spinning for ever, and 169 wedged a snake so that it couldn't move.
 test "when Robin plays itself, every toss settles, and most of them score" {
   set_time_limit(120s)
-  var rng = random.new(each(1, 2, 3))
+  var rng = random.new(each(1, 12, 13, 169))
   var game = Game(false), scoring = 0
   while game.phase != :game_over {
     game.start_next_round()
@@ -39,6 +40,7 @@ test "when Robin plays itself, every toss settles, and most of them score" {
     while game.phase == :moving { game.tick() }
     expect game.yard.seconds_since_toss() <= 12.0
     for i, snake in game.yard.snakes {
+      expect snake.refused_moves <= 1
       if snake.body.beads.all(bead => bead.y > 50.0) { expect game.yard.scores[i].points() > 0 }
     }
 

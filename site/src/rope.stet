@@ -105,7 +105,11 @@ pub fn Rope.uncrease(edit self) {
   for i in 0..link_count - 1 {
     span = @beads[i + 2].at - @beads[i].at
     if span.length_squared() >= tightest_bend * tightest_bend { continue }
-    push = span.normalize_or_zero() * (0.05 * (tightest_bend - span.length()))
+
+    // The push is along the span as it lay before the step, as the links' pulls are. Otherwise the
+    // two would make a motor of any small loop, which would spin for ever.
+    direction = (@beads[i + 2].was - @beads[i].was).normalize_or_zero()
+    push = direction * (0.05 * (tightest_bend - span.length()))
     @beads[i].at -= push * (masses[i + 1] / masses[i])
     @beads[i + 2].at += push * (masses[i + 1] / masses[i + 2])
   }

@@ -22,9 +22,9 @@ test "a snake that's unwound loses its points on the board" {
   tab = open_game()
   toss(tab, 45, 26, 8)
   toss(tab, 45, 26, 8)
-  expect news(tab).ends_with("Gold’s first snake drops from 4 to 2.")
-  expect tab.texts(css(".gold .thrown")) == ["2"]
-    and tab.texts(css(".gold .at-stake")) == ["+2 at stake"]
+  expect news(tab).ends_with("Gold’s first snake drops from 4 to 3.")
+  expect tab.texts(css(".gold .thrown")) == ["3"]
+    and tab.texts(css(".gold .at-stake")) == ["+3 at stake"]
 }
 
 test "each side keeps its own aim" {

@@ -18,6 +18,10 @@ pub const tick_seconds = step_seconds * F64(steps_per_tick)
 const allowed_strain = 0.015
 const most_passes = 40
 
+// A snake can be wedged where there's no room for it, as when its head is in another's coil. The
+// later passes let the rubber squash, so that neither snake has to stretch.
+const most_passes_between_snakes = 8
+
 // The snakes are at rest when no bead has gone further than this in a quarter of a second.
 const stillness = 0.25
 const ticks_per_watch = 120
@@ -91,7 +95,7 @@ fn Yard.step(edit self) {
       if snake.is_awake() { snake.rope.pull_taut(pass == 0) }
     }
 
-    @tangle.separate(edit @snakes)
+    if pass < most_passes_between_snakes { @tangle.separate(edit @snakes) }
     for edit snake in @snakes {
       if snake.is_awake() { snake.meet_scenery() }
     }

@@ -61,7 +61,9 @@ test "a later snake can hang from the first by its jaws, without touching any br
 
 test "a later snake can unwind the first" {
   expect after(:apple, [toss(45, 26, 8)]).scores[0].coils == 3
-  expect after(:apple, [toss(45, 26, 8), toss(45, 26, 8)]).scores[0].coils == 1
+  yard = after(:apple, [toss(45, 26, 8), toss(45, 26, 8)])
+  expect yard.scores[0].coils == 2
+  expect crossings_over(yard.snakes[0].body.beads, yard.branches[0].center) == 3
 }
 
 test "a later snake can knock the first to the lawn" {
@@ -69,9 +71,15 @@ test "a later snake can knock the first to the lawn" {
   expect points(after(:apple, [toss(45, 26, -12), toss(45, 20, 12)])) == [0, 0]
 }
 
-test "a snake whose move is refused carries on, and comes to rest" {
-  // This one meets a branch dead on with its snout.
-  yard = after(:apple, [toss(45, 76, 4)])
+test "a snake whose move is refused stays where it was, and then carries on" {
+  var yard = Yard(Perch.apple.branches())
+  yard.toss(toss(80, 0, 8))
+  for _ in 0..100 { yard.tick() }
+  pose = copy yard.snakes[0].body
+  yard.snakes[0].rope.beads[20].at.x += each(300.0, F64.nan())
+  yard.tick()
+  expect yard.snakes[0].refused_moves == 1 and yard.snakes[0].body == pose
+  while not yard.is_at_rest() { yard.tick() }
   expect yard.snakes[0].refused_moves == 1 and yard.snakes[0].state == :fallen
 }
 
