@@ -1,5 +1,7 @@
 import icons { Icon }
 import ./controls { Controls }
+import ./help { Help }
+import ./keys
 import ./new_game { NewGame }
 import ./play
 import ./scoreboard { Scoreboard }
@@ -8,9 +10,16 @@ import ./stage { Stage }
 
 view Page() {
   var is_choosing_game = false
+  var shows_help = false
 
-  <main class="game light">
-    <header>
+  // The focus goes to Toss, so that Space tosses, and doesn't open the dialog again.
+  fn close_dialog() {
+    (@is_choosing_game, @shows_help) = (false, false)
+    Window.focus("toss")
+  }
+
+  <main class="game light" on.keydown={keys.press(event)}>
+    <header on.keydown={keys.keep_space(event)}>
       <h1>"Snakes over the Rungs"</h1>
       <p class="round">
         "Round {play.round_number} of {round_count}"
@@ -19,9 +28,13 @@ view Page() {
       <button class="ghost" aria-label="New game" on.click={@is_choosing_game = true}>
         <Icon name={icons.rotate_ccw}/><span class="wide-only">"New game"</span>
       </button>
+      <button class="ghost" aria-label="How to play" on.click={@shows_help = true}>
+        <Icon name={icons.circle_help}/><span class="wide-only">"How to play"</span>
+      </button>
     </header>
     <div class="stage"><Stage/><Scoreboard/></div>
     <Controls/>
-    if @is_choosing_game { <NewGame on.close={@is_choosing_game = false}/> }
+    if @is_choosing_game { <NewGame on.close={close_dialog()}/> }
+    if @shows_help { <Help on.close={close_dialog()}/> }
   </main>
 }

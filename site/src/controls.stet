@@ -1,5 +1,6 @@
 // The sliders and the button under the garden.
 import ./aim { Aim, Tumble }
+import ./keys
 import ./play
 
 pub view Controls() {
@@ -30,7 +31,9 @@ pub view Controls() {
         on.slide={play.set_aim(Aim { ..play.aim, tumble: value })}
       />
       // A button that was really disabled would lose the focus at every toss.
-      <button class="toss {play.aimer.name}" aria-disabled={not play.can_toss}>"Toss"</button>
+      <button id="toss" class="toss {play.aimer.name}" aria-disabled={not play.can_toss}>
+        "Toss"
+      </button>
     </fieldset>
   </form>
 }
@@ -46,6 +49,7 @@ view Slider(label: Str, reading: Str, least: Int, most: Int, setting: Int, on.sl
       min={least}
       max={most}
       value={setting}
+      on.keydown={keys.keep_arrows(event)}
       on.input={on.slide(value)}
     />
   </label>

@@ -1,4 +1,5 @@
 // The card that ends a round, or the game. It isn't a dialog, since the perch should stay in sight.
+import ./keys
 import ./perch { Perch }
 import ./play
 import ./report
@@ -7,7 +8,7 @@ import ./scorecard { Tally }
 pub view Summary() {
   live is_last = play.phase == :game_over
 
-  <section class="summary" aria-label="Summary">
+  <section class="summary" aria-label="Summary" on.keydown={keys.keep_space(event)}>
     <h2>
       if @is_last {
         {report.of_game(play.mode, play.banked)}

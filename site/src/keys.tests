@@ -1,0 +1,60 @@
+import test_tabs { becomes_true, css, wait }
+import ./page_helpers { can_toss, miss, news, open_game, set_aim }
+
+with test_tabs
+
+test "the keys set the aim, and Space tosses" {
+  tab = open_game()
+  for key in ["up", "up", "up", "down", "left", "left", "right", "a", "d", "d", "d", "d"] {
+    tab.press(key)
+  }
+
+  expect tab.texts(css(".reading")) == ["47°", "25%", "0.55 back"]
+  tab.press("space")
+  expect not can_toss(tab)
+}
+
+test "the keys stop at the ends of the sliders" {
+  tab = open_game()
+  set_aim(tab, 80, 0, -24)
+  tab.focus("Toss")
+  for key in ["up", "left", "a"] { tab.press(key) }
+  expect tab.texts(css(".reading")) == ["80°", "0%", "1.20 forward"]
+}
+
+test "a slider that has the focus keeps the arrow keys" {
+  tab = open_game()
+  tab.press_in("Arc", "right")
+  expect tab.texts(css(".reading")) == ["46°", "26%", "0.40 back"]
+}
+
+test "Space tosses only one snake, whether it's pressed twice or held down" {
+  tab = open_game()
+  tab.press("space")
+  tab.key_down("space")
+  expect becomes_true(20s, () => news(tab) != "")
+  tab.key_repeat("space")
+  tab.key_up("space")
+  expect can_toss(tab) and tab.count(css(".thrown")) == 1
+}
+
+test "Escape calls off a drag" {
+  tab = open_game()
+  tab.point_at(css("canvas"), 500.0, 300.0)
+  tab.pointer_down()
+  tab.point_at(css("canvas"), 340.0, 420.0)
+  tab.press("escape")
+  tab.pointer_up()
+  expect can_toss(tab) and tab.texts(css(".reading")) == ["45°", "26%", "0.40 back"]
+}
+
+test "Space opens the help without tossing, and tosses once the help is closed" {
+  tab = open_game()
+  tab.press_in("How to play", "space")
+  expect tab.is_visible("Got it") and tab.is_visible("Higher arc")
+  tab.press("up")
+  tab.click("Got it")
+  expect can_toss(tab) and tab.texts(css(".reading")) == ["45°", "26%", "0.40 back"]
+  tab.press("space")
+  expect not can_toss(tab) and not tab.is_visible("Got it")
+}
