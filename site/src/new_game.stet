@@ -2,6 +2,7 @@
 import widgets/dialog
 import ./mode { Mode }
 import ./play
+import ./saved
 
 pub view NewGame(on.close) {
   <dialog.Dialog aria-label="New game" on.close={on.close()}>
@@ -20,6 +21,9 @@ pub view NewGame(on.close) {
         >
           <b>{mode.title}</b>
           <small>{mode.blurb}</small>
+          if saved.best_score(mode) is some(best) and best > 0 {
+            <small class="best">"Your best is {best}."</small>
+          }
         </button>
       }
     </div>

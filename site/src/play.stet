@@ -6,7 +6,9 @@ import ./game { Game }
 import ./mode { Mode }
 import ./report
 import ./rival
+import ./saved
 import ./scorecard { Side }
+import ./scoring { Score }
 import ./yard { tick_seconds }
 
 // This one coils round the apple tree's lowest branch, so that a first toss shows what's possible.
@@ -117,7 +119,10 @@ pub fn advance(seconds: F64) {
     @game.tick()
   }
 
-  if @phase != :moving {
-    @news = report.of_toss(@mode, @game.throwers, scores_before, @scores)
-  }
+  if @phase != :moving { end_toss(scores_before) }
+}
+
+fn end_toss(scores_before: [Score]) {
+  @news = report.of_toss(@mode, @game.throwers, scores_before, @scores)
+  if @phase == :game_over { saved.record_score(@mode, @banked.gold) }
 }

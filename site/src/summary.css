@@ -12,6 +12,7 @@
 h2 { margin: 0; font-size: 1.4rem }
 ol { display: grid; gap: 0.3rem; margin: 0; padding: 0 }
 li { display: flex; align-items: center; gap: 0.4rem; margin: 0 }
+.best { margin: 0 }
 .perch { margin-right: auto }
 
 .points {

@@ -3,6 +3,7 @@ import ./keys
 import ./perch { Perch }
 import ./play
 import ./report
+import ./saved
 import ./scorecard { Tally }
 
 pub view Summary() {
@@ -20,6 +21,7 @@ pub view Summary() {
       for i, tally in play.rounds key i { <Round perch={Perch.all[i]} tally={tally}/> }
     </ol>
     if @is_last {
+      if saved.best_score(play.mode) is some(best) { <p class="best">"Your best is {best}."</p> }
       <button class="primary" autofocus on.click={play.start_game(play.mode)}>"Play again"</button>
     } else {
       <button class="primary" autofocus on.click={play.start_next_round()}>"Next round"</button>
