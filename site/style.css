@@ -28,7 +28,7 @@ body { margin: 0; background: var(--hedge) }
 
 h1 { margin: 0; font-size: clamp(1rem, 4vw, 1.4rem); white-space: nowrap }
 
-.game > header button { color: inherit }
+.game > header button { background: none; color: inherit }
 .game > header button:hover { background: #ffffff22 }
 
 .round { margin: 0 auto 0 1rem; color: #bfe3b0; white-space: nowrap }

@@ -4,6 +4,7 @@ import ./help { Help }
 import ./keys
 import ./new_game { NewGame }
 import ./play
+import ./saved
 import ./scoreboard { Scoreboard }
 import ./scorecard { round_count }
 import ./stage { Stage }
@@ -30,6 +31,14 @@ view Page() {
       </button>
       <button class="ghost" aria-label="How to play" on.click={@shows_help = true}>
         <Icon name={icons.circle_help}/><span class="wide-only">"How to play"</span>
+      </button>
+      <button
+        class="ghost icon"
+        aria-label="Sound"
+        aria-pressed={not saved.is_muted}
+        on.click={saved.toggle_sound()}
+      >
+        <Icon name={if saved.is_muted { icons.volume_x } else { icons.volume_2 }}/>
       </button>
     </header>
     <div class="stage"><Stage/><Scoreboard/></div>

@@ -1,6 +1,7 @@
 // The game that's being played, and what the player can do to it.
 import random
 import ./aim { Aim }
+import ./cues
 import ./director
 import ./game { Game }
 import ./mode { Mode }
@@ -9,6 +10,7 @@ import ./rival
 import ./saved
 import ./scorecard { Side }
 import ./scoring { Score }
+import ./sound
 import ./yard { tick_seconds }
 
 // This one coils round the apple tree's lowest branch, so that a first toss shows what's possible.
@@ -29,6 +31,7 @@ pub var rivals_aim = first_aim
 // Time that has passed, but is too short for a tick.
 var spare_seconds = 0.0
 pub var seconds_at_rest = 0.0
+var listener = cues.Listener()
 
 pub live phase = @game.phase
 pub live perch = @game.perch
@@ -91,6 +94,8 @@ pub fn toss() {
 fn launch(chosen: Aim) {
   @game.toss(chosen)
   @news = ""
+  @listener = cues.Listener()
+  sound.play(:whoosh)
 }
 
 // Robin takes long enough for the last toss to be read about, and shows its aim meanwhile.
@@ -119,10 +124,16 @@ pub fn advance(seconds: F64) {
     @game.tick()
   }
 
+  if @listener.next_cue(@game.yard) is some(cue) { sound.play(cue) }
   if @phase != :moving { end_toss(scores_before) }
 }
 
 fn end_toss(scores_before: [Score]) {
   @news = report.of_toss(@mode, @game.throwers, scores_before, @scores)
+  change = @scores.sum(score => score.points()) - scores_before.sum(score => score.points())
+  if change != 0 {
+    sound.play(if change > 0 { :gain } else { :loss })
+  }
+
   if @phase == :game_over { saved.record_score(@mode, @banked.gold) }
 }

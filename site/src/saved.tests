@@ -30,3 +30,11 @@ test "a damaged save counts as no best score" {
   tab.click("New game")
   expect tab.is_visible("Solo") and tab.count(css(".best")) == 0
 }
+
+test "the sound stays off after a reload" {
+  tab = open_game()
+  expect tab.attribute("Sound", "aria-pressed") == "true"
+  tab.click("Sound")
+  tab.reload()
+  expect tab.attribute("Sound", "aria-pressed") == "false"
+}

@@ -1,0 +1,26 @@
+// Which sounds a toss calls for, as it goes.
+import ./coils { complete_coils }
+import ./yard { Yard }
+
+pub type Cue = whoosh | knock | thud | coil(Int) | gain | loss
+
+// What has been heard of the latest snake so far.
+pub type Listener { has_landed: Bool = false, coils: Int = 0 }
+
+pub fn Listener.new() -> Listener { Listener {} }
+
+// Each coil is only heard once, though a swinging snake may make and unmake it many times.
+pub fn Listener.next_cue(edit self, yard: Yard) -> Cue? {
+  snake = try yard.snakes.last()
+  if not @has_landed and yard.seconds_since_landing() is not none {
+    @has_landed = true
+    return if snake.body.beads.any(bead => bead.y < 30.0) { :thud } else { :knock }
+  }
+
+  if complete_coils(snake.body.beads, yard.branches) > @coils {
+    @coils += 1
+    return :coil(@coils)
+  }
+
+  none
+}
