@@ -42,6 +42,11 @@ pub fn Body.move_to(edit self, beads: [Point]) -> Bool {
   true
 }
 
+// body_proofs.stet shows that such a move can't take any part of a snake through a branch.
+pub spec fn is_safe_move(before: Body, after: Body) -> Bool {
+  identical(before.branches, after.branches) and is_short_move(before.beads, after.beads)
+}
+
 pub fn is_sound(beads: [Point], branches: [Branch]) -> Bool {
   beads.size == bead_count
     and beads.all(bead => is_in_garden(bead))

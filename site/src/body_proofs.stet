@@ -1,6 +1,6 @@
 // A Body only tests its beads, and only where a move ends. These proofs show that this is enough
 // for the brief's rules, at every point along the snake and at every moment of the move.
-import ./body { Body, is_short_move, link_count }
+import ./body { Body, is_safe_move, link_count }
 import ./plane { Point, between, squared_distance }
 
 pub proof fn never_stretches(body: Body, link: Int) {
@@ -20,7 +20,7 @@ pub proof fn never_passes_through_a_branch(
   along: F64,
   when: F64,
 ) {
-  require identical(before.branches, after.branches), is_short_move(before.beads, after.beads)
+  require is_safe_move(before, after)
   require 0 <= branch < before.branches.size, 0 <= link < link_count
   require 0.0 <= along <= 1.0, 0.0 <= when <= 1.0
 

@@ -1,6 +1,6 @@
 // A snake that has been thrown: the physics that proposes its moves, and the Body that takes them.
 import ./aim { Aim, held_pose }
-import ./body { Body }
+import ./body { Body, is_safe_move }
 import ./contact
 import ./holders { Lifts }
 import ./perch { Branch }
@@ -42,12 +42,18 @@ pub fn Snake.meet_scenery(edit self) {
 // Moves the body to where the physics has got to. If the body refuses, the physics goes back to the
 // body, and carries on from a standstill.
 pub fn Snake.commit(edit self) {
+  claim is_safe_move(old @body, @body)
+
   if @body.move_to(@rope.positions()) { return }
   @refused_moves += 1
   for i, edit bead in @rope.beads {
     bead.at = @body.beads[i]
     bead.velocity = point(0.0, 0.0)
   }
+}
+
+pub spec fn same_bodies(before: [Snake], after: [Snake]) -> Bool {
+  before.size == after.size and every i, snake in after { identical(snake.body, before[i].body) }
 }
 
 pub fn position(snakes: [Snake], id: BeadId) -> Point { snakes[id.snake].rope.beads[id.bead].at }

@@ -4,7 +4,7 @@ import ./contact { push_out }
 import ./jaws
 import ./plane { Point, point, squared_distance }
 import ./rope { radii }
-import ./snake { BeadId, Snake, Snapshot, position, push_apart }
+import ./snake { BeadId, Snake, Snapshot, position, push_apart, same_bodies }
 
 const rubber_grip = 0.5
 
@@ -25,6 +25,8 @@ pub fn Tangle.new() -> Tangle { Tangle { pairs: [], paired_at: Snapshot.of([]) }
 
 // Finds the beads that may soon touch, and wakes their snakes.
 pub fn Tangle.refresh(edit self, edit snakes: [Snake]) {
+  claim same_bodies(old snakes, snakes)
+
   if @paired_at.still_fits(snakes, pairing_margin / 4.0) { return }
   @paired_at = Snapshot.of(snakes)
   loop {
@@ -64,6 +66,8 @@ fn add_pairs(edit pairs: List<Pair>, snakes: [Snake], first: Size, second: Size)
 
 // Pushes apart the beads that overlap, and holds together those that are bitten.
 pub fn Tangle.separate(self, edit snakes: [Snake]) {
+  claim same_bodies(old snakes, snakes)
+
   for pair in @pairs {
     offset = position(snakes, pair.first) - position(snakes, pair.second)
     reach = pair.reach()

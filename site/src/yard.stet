@@ -1,13 +1,14 @@
 // One round's snakes on one perch. The yard runs the physics from a toss until everything is still,
 // and then scores every snake afresh.
 import ./aim { Aim }
+import ./body { is_safe_move }
 import ./coils { complete_coils }
 import ./holders { Lifts }
 import ./jaws
 import ./perch { Branch }
 import ./rope { step_seconds }
 import ./scoring { Holder, Resting, Score }
-import ./snake { Snake, Snapshot }
+import ./snake { Snake, Snapshot, same_bodies }
 import ./tangle { Tangle }
 
 const steps_per_tick = 4
@@ -60,20 +61,14 @@ pub fn Yard.toss(edit self, aim: Aim) {
 
 // Moves everything on by `tick_seconds`.
 pub fn Yard.tick(edit self) {
+  // Whatever the physics does, each snake makes one move of the kind that's proved to be safe.
+  claim @snakes.size == old @snakes.size
+  claim every i, snake in @snakes { is_safe_move((old @snakes)[i].body, snake.body) }
+
   if @is_at_rest() { return }
-  @tangle.refresh(edit @snakes)
-  for _ in 0..steps_per_tick { @step() }
-  for edit snake in @snakes {
-    if snake.is_awake() { snake.commit() }
-  }
-
-  @ticks_since_toss += 1
-  if @ticks_since_landing is some(ticks) {
-    @ticks_since_landing = ticks + 1
-  } else if @snakes.any(snake => snake.lifts.is_touching()) {
-    @ticks_since_landing = 0
-  }
-
+  @propose_moves()
+  @commit_moves()
+  @count_tick()
   if @ticks_since_toss % ticks_per_watch != 0 { return }
   if @last_seen.still_fits(@snakes, @allowed_movement()) {
     @come_to_rest()
@@ -82,7 +77,34 @@ pub fn Yard.tick(edit self) {
   }
 }
 
+fn Yard.propose_moves(edit self) {
+  claim same_bodies(old @snakes, @snakes)
+
+  @tangle.refresh(edit @snakes)
+  for _ in 0..steps_per_tick { @step() }
+}
+
+fn Yard.commit_moves(edit self) {
+  claim @snakes.size == old @snakes.size
+  claim every i, snake in @snakes { is_safe_move((old @snakes)[i].body, snake.body) }
+
+  for edit snake in @snakes {
+    if snake.is_awake() { snake.commit() }
+  }
+}
+
+fn Yard.count_tick(edit self) {
+  @ticks_since_toss += 1
+  if @ticks_since_landing is some(ticks) {
+    @ticks_since_landing = ticks + 1
+  } else if @snakes.any(snake => snake.lifts.is_touching()) {
+    @ticks_since_landing = 0
+  }
+}
+
 fn Yard.step(edit self) {
+  claim same_bodies(old @snakes, @snakes)
+
   drag = @drag()
   for edit snake in @snakes {
     if not snake.is_awake() { continue }
@@ -120,12 +142,16 @@ fn Yard.drag(self) -> F64 {
 fn Yard.allowed_movement(self) -> F64 { stillness * max(@seconds_since_toss() - 12.0, 0.0).exp2() }
 
 fn Yard.start_watching(edit self) {
+  claim same_bodies(old @snakes, @snakes)
+
   @last_seen = Snapshot.of(@snakes)
   lifts = Lifts.zero(@branches.size, @snakes.size)
   for edit snake in @snakes { snake.lifts = lifts }
 }
 
 fn Yard.come_to_rest(edit self) {
+  claim same_bodies(old @snakes, @snakes)
+
   holders = @holders()
   resting = List.filled_by(@snakes.size, i => Resting {
     holder: holders[i],
