@@ -31,7 +31,9 @@ h1 { margin: 0; font-size: clamp(1rem, 4vw, 1.4rem); white-space: nowrap }
 .game > header button { background: none; color: inherit }
 .game > header button:hover { background: #ffffff22 }
 
-.round { margin: 0 auto 0 1rem; color: #bfe3b0; white-space: nowrap }
+hgroup { display: flex; flex: 1; flex-wrap: wrap; align-items: baseline; gap: 0 1rem; margin: 0 }
+
+.round { margin: 0; color: #bfe3b0; font-size: 0.9rem; white-space: nowrap }
 
 .stage { position: relative; overflow: hidden; user-select: none }
 

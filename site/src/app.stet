@@ -21,11 +21,13 @@ view Page() {
 
   <main class="game light" on.keydown={keys.press(event)}>
     <header on.keydown={keys.keep_space(event)}>
-      <h1>"Snakes over the Rungs"</h1>
-      <p class="round">
-        "Round {play.round_number} of {round_count}"
-        <span class="wide-only">" · {play.perch.title}"</span>
-      </p>
+      <hgroup>
+        <h1>"Snakes over the Rungs"</h1>
+        <p class="round">
+          "Round {play.round_number} of {round_count}"
+          <span class="wide-only">" · {play.perch.title}"</span>
+        </p>
+      </hgroup>
       <button class="ghost" aria-label="New game" on.click={@is_choosing_game = true}>
         <Icon name={icons.rotate_ccw}/><span class="wide-only">"New game"</span>
       </button>

@@ -19,7 +19,7 @@ test "each branch is drawn where a snake would hit it" {
 test "the sliders say what they're set to" {
   tab = open_game()
   set_aim(tab, 61, 7, -15)
-  expect tab.texts(css(".reading")) == ["61°", "7%", "0.75 forward"]
+  expect tab.texts(css(".reading")) == ["61°", "7%", "↻ 270°/s"]
   tab.type("Tumble", "0")
   expect tab.texts(css(".reading")) == ["61°", "7%", "none"]
 }

@@ -25,6 +25,9 @@ pub fn Shot.fitted_to(self, screen: Point) -> Frame {
   Frame { corner: point(corner.x, max(corner.y, -lawn_depth)), size, pixels_per_unit }
 }
 
+// How much to enlarge a sign or a tag, so that it can still be read on a small screen.
+pub fn Frame.label_scale(self) -> F64 { (0.75 / @pixels_per_unit).clamp(1.0, 1.8) }
+
 // In pixels from the screen's top left.
 pub fn Frame.on_screen(self, at: Point) -> Point {
   point(at.x - @corner.x, @corner.y + @size.y - at.y) * @pixels_per_unit

@@ -1,4 +1,10 @@
-.controls { display: block; max-width: none; padding: 0.6rem 1rem 0.75rem; color: var(--cream) }
+.controls {
+  display: block;
+  max-width: none;
+  padding: 0.6rem 1rem 0.75rem;
+  background: none;
+  color: var(--cream);
+}
 
 fieldset {
   display: grid;
@@ -12,7 +18,7 @@ fieldset {
 }
 
 .slider { display: grid; grid-template-columns: auto 1fr; gap: 0.1rem 0.5rem; color: inherit }
-.slider input { grid-column: 1 / -1; width: 100%; --primary: #9be67d }
+.slider input { grid-column: 1 / -1; width: 100% }
 .reading { text-align: right; font-variant-numeric: tabular-nums; color: #bfe3b0; white-space: nowrap }
 
 .toss {

@@ -4,7 +4,7 @@ import ./keys
 import ./play
 
 pub view Controls() {
-  <form class="controls" on.submit={play.toss()}>
+  <form class="controls dark" on.submit={play.toss()}>
     <fieldset>
       <Slider
         label="Arc"
@@ -55,7 +55,8 @@ view Slider(label: Str, reading: Str, least: Int, most: Int, setting: Int, on.sl
   </label>
 }
 
+// The arrow turns the way that the snake will.
 fn describe_tumble(aim: Aim) -> Text {
   if aim.tumble == 0 { return "none" }
-  "{aim.turns_a_second().abs().to_fixed(2)} {if aim.tumble > 0 { "back" } else { "forward" }}"
+  "{if aim.tumble > 0 { "↺" } else { "↻" }} {aim.spin().abs().to_degrees().to_fixed(0)}°/s"
 }

@@ -15,7 +15,7 @@ fn pull_back(tab: BrowserTab) {
 test "a drag sets the arc and the power, and letting go tosses" {
   tab = open_game()
   pull_back(tab)
-  expect readings(tab) == ["37°", "71%", "0.40 back"] and can_toss(tab)
+  expect readings(tab) == ["37°", "71%", "↺ 144°/s"] and can_toss(tab)
   expect tab.count(css(".band")) == 1
   tab.pointer_up()
   expect not can_toss(tab) and tab.count(css(".band")) == 0
@@ -27,7 +27,7 @@ test "a click, or a drag that's taken back, tosses nothing and keeps the aim" {
   pull_back(tab)
   tab.point_at(css("canvas"), 503.0, 302.0)
   tab.pointer_up()
-  expect readings(tab) == ["45°", "26%", "0.40 back"] and can_toss(tab)
+  expect readings(tab) == ["45°", "26%", "↺ 144°/s"] and can_toss(tab)
 }
 
 test "a second finger neither aims nor tosses, and a touch that's canceled keeps the aim" {
@@ -37,15 +37,15 @@ test "a second finger neither aims nor tosses, and a touch that's canceled keeps
   tab.finger_down(css("canvas"), 700.0, 300.0, finger: 2)
   tab.finger_move(css("canvas"), 700.0, 500.0, finger: 2)
   tab.finger_up(finger: 2)
-  expect readings(tab) == ["37°", "71%", "0.40 back"] and can_toss(tab)
+  expect readings(tab) == ["37°", "71%", "↺ 144°/s"] and can_toss(tab)
   tab.cancel_touch()
-  expect readings(tab) == ["45°", "26%", "0.40 back"] and can_toss(tab)
+  expect readings(tab) == ["45°", "26%", "↺ 144°/s"] and can_toss(tab)
 }
 
 test "the wheel sets the tumble" {
   tab = open_game()
   tab.scroll_by(css("canvas"), 0.0, 100.0)
-  expect readings(tab) == ["45°", "26%", "0.35 back"]
+  expect readings(tab) == ["45°", "26%", "↺ 126°/s"]
 }
 
 test "the guide's dots follow the arc that's set" {

@@ -1,1 +1,2 @@
 h2 { outline: none }
+p { color: inherit }

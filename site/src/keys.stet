@@ -27,7 +27,7 @@ pub fn press(event: KeyEvent) {
     :softer => play.nudge_aim(power: -1)
     :tumble_back => play.nudge_aim(tumble: 1)
     :tumble_forward => play.nudge_aim(tumble: -1)
-    :toss => if not event.repeat { play.toss() }
+    :toss => if not event.repeat and not drag.is_dragging { play.toss() }
     :call_off => drag.cancel()
   }
 }

@@ -4,7 +4,7 @@
   display: grid;
   gap: 0.5rem;
   justify-items: start;
-  width: min(26rem, 40%);
+  width: clamp(20rem, 40%, 26rem);
   pointer-events: none;
 }
 
@@ -60,11 +60,16 @@ li {
 
 .news:empty { padding: 0 }
 
-@media (width < 44rem) and (orientation: portrait) {
+@media (width < 32rem) {
   .scoreboard { inset: 0.6rem 0.6rem auto; width: auto }
+  .side-card { padding-inline: 0.5rem }
+  li { width: 1.35rem; height: 1.35rem }
 }
 
 @media (height < 30rem) {
-  .banked { font-size: 1.2rem }
-  .news { font-size: 0.8rem }
+  .scoreboard { inset: 0.4rem auto auto 0.5rem; gap: 0.3rem; width: 17rem }
+  .side-card { padding: 0.25rem 0.5rem 0.1rem; font-size: 0.8rem }
+  h2, .banked { font-size: 0.95rem }
+  li { width: 1.2rem; height: 1.2rem; font-size: 0.75rem }
+  .news { padding-block: 0.2rem; font-size: 0.75rem }
 }

@@ -30,7 +30,7 @@ test "a snake that's unwound loses its points on the board" {
 test "each side keeps its own aim" {
   tab = open_game()
   toss(tab, 80, 0, 0)
-  expect tab.texts(css(".reading")) == ["45°", "26%", "0.40 back"]
+  expect tab.texts(css(".reading")) == ["45°", "26%", "↺ 144°/s"]
   toss(tab, 79, 1, 1)
   expect tab.texts(css(".reading")) == ["80°", "0%", "none"]
 }

@@ -1,5 +1,6 @@
 // The canvas, and the loop that draws on it.
 import browser
+import ./art/brush { Pen }
 import ./art/scene { Aiming }
 import ./camera { Shot, whole_garden }
 import ./director
@@ -10,7 +11,7 @@ import ./play
 pub view Stage() {
   <canvas
     role="img"
-    aria-label="The garden"
+    aria-label="{play.perch.title}, with branches worth {worths()}"
     on.mount={await animate(element)}
     on.pointerdown={drag.begin(event)}
     on.pointermove={drag.follow(event)}
@@ -19,6 +20,10 @@ pub view Stage() {
     on.wheel={drag.turn_wheel(event)}
   ></canvas>
   <drag.Band/>
+}
+
+fn worths() -> Text {
+  play.perch.branches().map(branch => "{branch.worth}").join(", ")
 }
 
 fn animate(canvas: HTMLCanvasElement) {
@@ -36,7 +41,7 @@ fn animate(canvas: HTMLCanvasElement) {
     is_calm = Window.matches_media("(prefers-reduced-motion: reduce)")
     shot = shot.eased_toward(if is_calm { whole_garden } else { wanted_shot() }, seconds)
     breeze_seconds = if is_calm { 0.0 } else { now / 1000.0 }
-    scene.draw(pen, shot.fitted_to(fit_pixels(canvas)), play.game, aiming(), breeze_seconds)
+    scene.draw(pen, shot.fitted_to(prepare(canvas, pen)), play.game, aiming(), breeze_seconds)
   }
 }
 
@@ -55,12 +60,15 @@ fn aiming() -> Aiming? {
   if play.can_toss { Aiming { aim: play.aim, last_toss: play.last_toss } } else { none }
 }
 
-// Gives the canvas a pixel for each of the screen's, and returns how many it has.
-fn fit_pixels(canvas: HTMLCanvasElement) -> Point {
+// Gives the canvas a pixel for each of the screen's, and has the pen count in CSS pixels. Returns
+// the canvas's size in those.
+fn prepare(canvas: HTMLCanvasElement, pen: Pen) -> Point {
+  size = point(F64(max(canvas.client_width, 1)), F64(max(canvas.client_height, 1)))
   density = min(window.device_pixel_ratio, 2.0)
-  width = (F64(canvas.client_width) * density).to_int_clamped(1, 8192)
-  height = (F64(canvas.client_height) * density).to_int_clamped(1, 8192)
+  width = (size.x * density).to_int_clamped(1, 8192)
+  height = (size.y * density).to_int_clamped(1, 8192)
   if canvas.width != width { canvas.width = width }
   if canvas.height != height { canvas.height = height }
-  point(F64(width), F64(height))
+  pen.set_transform(F64(width) / size.x, 0, 0, F64(height) / size.y, 0, 0)
+  size
 }

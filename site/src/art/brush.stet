@@ -8,7 +8,7 @@ pub type Pen = CanvasRenderingContext2D
 
 pub fn look_through(pen: Pen, frame: Frame) {
   origin = frame.on_screen(point(0.0, 0.0))
-  pen.set_transform(frame.pixels_per_unit, 0, 0, -frame.pixels_per_unit, origin.x, origin.y)
+  pen.transform(frame.pixels_per_unit, 0, 0, -frame.pixels_per_unit, origin.x, origin.y)
 }
 
 pub fn disc(pen: Pen, center: Point, radius: F64, color: Str) {

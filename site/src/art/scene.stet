@@ -21,10 +21,15 @@ pub fn draw(pen: Pen, frame: Frame, game: Game, aiming: Aiming?, seconds: F64) {
   brush.look_through(pen, frame)
   scenery.draw(pen, frame, game.perch, seconds)
   tree.draw_behind(pen, game.perch, seconds)
+  for branch in game.yard.branches { tree.draw_sign(pen, branch, frame.label_scale()) }
   if aiming?.last_toss is some(aim) { guide.draw_trail(pen, aim) }
   if aiming?.aim is some(aim) { guide.draw(pen, aim, game.next_thrower()) }
   draw_thrower(pen, game)
-  draw_snakes_and_rungs(pen, game)
+  figures = figures_of(game)
+  draw_snakes_and_rungs(pen, game, figures)
+  if game.yard.is_at_rest() {
+    tags.draw(pen, figures, game.yard.scores, frame.label_scale())
+  }
 }
 
 fn draw_thrower(pen: Pen, game: Game) {
@@ -37,9 +42,8 @@ fn draw_thrower(pen: Pen, game: Game) {
 }
 
 // Half of each coil is hidden by its rung, so the other half is drawn again over the rung.
-fn draw_snakes_and_rungs(pen: Pen, game: Game) {
+fn draw_snakes_and_rungs(pen: Pen, game: Game, figures: [Figure]) {
   (snakes, branches) = (game.yard.snakes, game.yard.branches)
-  figures = figures_of(game)
   for figure in figures { draw_shadow(pen, figure.beads) }
   for figure in figures { figure.draw(pen, _ => true) }
   for branch in branches { tree.draw_rung(pen, branch) }
@@ -47,8 +51,6 @@ fn draw_snakes_and_rungs(pen: Pen, game: Game) {
     beads = snakes[i].body.beads
     figure.draw(pen, bead => branches.any(branch => is_before_rung(beads[bead], branch)))
   }
-
-  if game.yard.is_at_rest() { tags.draw(pen, figures, game.yard.scores) }
 }
 
 fn is_before_rung(bead: Point, branch: Branch) -> Bool {

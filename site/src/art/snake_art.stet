@@ -11,7 +11,7 @@ const sheen = "#9be67d"
 
 pub table color_of(side: Side) -> Str {
   :gold  => "#ffc928"
-  :berry => "#e8418c"
+  :berry => "#dd2f7f"
 }
 
 // A snake as it's seen. `prey` is where its jaws are fastened, and `shaded` marks the beads that

@@ -1,31 +1,17 @@
 // The perch. Its trunk and leaves stand behind the plane of play, and each bough ends in a rung
 // that comes through that plane toward the viewer.
 import browser
-import random
 import ../depth { nearer }
 import ../perch { Branch, Perch }
-import ../plane { Point, between, heading, point }
+import ../plane { Point, between, point }
 import ./brush { Pen }
+import ./foliage
 
 // How far a rung runs on each side of the plane of play.
 const rung_reach = 29.0
 
 const bark = "#a3846d"
 const bark_shade = "#917260"
-
-// A trunk is a curve from its foot, past its knee, to its top. The leaves are never green, so that
-// the snakes stand out.
-table Species | foot: F64 | knee: F64 | top: F64 | shade: Str | leaf: Str | glint: Str {
-  apple       | 625.0     | 600.0     | 655.0    | "#eeb4c3"  | "#f8cdd5" | "#fee9e8"
-  willow      | 800.0     | 790.0     | 640.0    | "#e6c065"  | "#f3d783" | "#fbeab0"
-  oak         | 715.0     | 750.0     | 690.0    | "#d9835a"  | "#eb9f66" | "#f7c185"
-}
-
-table species_of(perch: Perch) -> Species {
-  :apple  => :apple
-  :willow => :willow
-  :oak    => :oak
-}
 
 data Curve { from: Point, past: Point, to: Point }
 
@@ -35,44 +21,24 @@ fn Curve.at(self, share: F64) -> Point {
 
 const trunk_height = 540.0
 
-fn Species.trunk(self) -> Curve {
-  Curve { from: point(@foot, 14.0), past: point(@knee, 280.0), to: point(@top, trunk_height) }
+table trunk_of(perch: Perch) -> Curve {
+  :apple  => trunk_through(640.0, 625.0, 705.0)
+  :willow => trunk_through(800.0, 790.0, 640.0)
+  :oak    => trunk_through(715.0, 750.0, 690.0)
 }
 
-// Clumps of leaves, scattered over a disc of radius 1.
-data Clump { at: Point, radius: F64 }
-
-const clumps = scatter_clumps()
-
-fn scatter_clumps() -> List<Clump> {
-  var rng = random.new(7)
-  List.filled_by(64, i => {
-    at = heading(F64(i) * 2.4) * ((F64(i) + 0.5) / 64.0).sqrt()
-    Clump { at, radius: 26.0 + 20.0 * rng.float() }
-  })
+fn trunk_through(foot: F64, knee: F64, top: F64) -> Curve {
+  Curve { from: point(foot, 14.0), past: point(knee, 280.0), to: point(top, trunk_height) }
 }
 
 pub fn draw_behind(pen: Pen, perch: Perch, seconds: F64) {
-  species = species_of(perch)
-  brush.oval(pen, point(species.foot - 20.0, 14.0), point(170.0, 13.0), "#3d521c26")
-  draw_leaves(pen, species, seconds)
-  trunk = species.trunk()
+  trunk = trunk_of(perch)
+  brush.oval(pen, trunk.from - point(20.0, 0.0), point(170.0, 13.0), "#3d521c26")
+  foliage.draw_crown(pen, perch, seconds)
   for branch in perch.branches() { draw_bough(pen, trunk, branch) }
   for side in [-1.0, 1.0] { draw_root_and_twig(pen, trunk, side) }
   draw_limb(pen, trunk, 23.0, 2.5)
-  for branch in perch.branches() { draw_sign(pen, branch) }
-}
-
-fn draw_leaves(pen: Pen, species: Species, seconds: F64) {
-  for layer, color in [species.shade, species.leaf, species.glint] {
-    for i, clump in clumps {
-      if i % (layer + 1) != 0 { continue }
-      sway = point((seconds * 0.8 + F64(i)).sin() * 1.5, 0.0)
-      center = point(645.0, 440.0) + clump.at.times(point(195.0, 115.0)) + sway
-      lift = point(-5.0, 8.0) * F64(layer)
-      brush.disc(pen, center + lift, clump.radius * (1.0 - 0.22 * F64(layer)), color)
-    }
-  }
+  foliage.draw_falling_leaves(pen, perch, seconds)
 }
 
 fn draw_bough(pen: Pen, trunk: Curve, branch: Branch) {
@@ -127,13 +93,13 @@ fn draw_limb(pen: Pen, curve: Curve, first_radius: F64, last_radius: F64) {
   brush.polygon(pen, middle + right.reversed(), bark_shade)
 }
 
-fn draw_sign(pen: Pen, branch: Branch) {
+pub fn draw_sign(pen: Pen, branch: Branch, scale: F64) {
   elbow = branch.center - nearer * rung_reach
-  center = elbow + point(7.0, 24.0)
+  center = elbow + point(7.0, 10.0 + 14.0 * scale)
   brush.line(pen, [elbow, center], 2.5, "#5b3a24")
-  brush.disc(pen, center, 14.0, "#5b3a24")
-  brush.disc(pen, center, 12.0, "#fff6df")
-  brush.write(pen, "{branch.worth}", center, 16.0, "#4a2c18")
+  brush.disc(pen, center, 14.0 * scale, "#5b3a24")
+  brush.disc(pen, center, 12.0 * scale, "#fff6df")
+  brush.write(pen, "{branch.worth}", center, 16.0 * scale, "#4a2c18")
 }
 
 pub fn draw_rung(pen: Pen, branch: Branch) {
