@@ -4,9 +4,9 @@ import ./help { Help }
 import ./keys
 import ./new_game { NewGame }
 import ./play
+import ./rules/scorecard { round_count }
 import ./saved
 import ./scoreboard { Scoreboard }
-import ./scorecard { round_count }
 import ./stage { Stage }
 
 view Page() {

@@ -1,6 +1,6 @@
 import test_tabs { becomes_true, css, wait }
 import ./page_helpers { can_toss, color_of, is_bark, open_game, set_aim, shows_snake_near }
-import ./plane { point }
+import ./rules/plane { point }
 
 with test_tabs
 

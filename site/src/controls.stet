@@ -1,6 +1,6 @@
 // The sliders and the button under the garden.
-import ./aim { Aim, Tumble }
 import ./keys
+import ./physics/aim { Aim, Tumble }
 import ./play
 
 pub view Controls() {

@@ -1,6 +1,6 @@
 // Which sounds a toss calls for, as it goes.
-import ./coils { complete_coils }
-import ./yard { Yard }
+import ./physics/yard { Yard }
+import ./rules/coils { complete_coils }
 
 pub type Cue = whoosh | knock | thud | coil(Int) | gain | loss
 

@@ -1,5 +1,5 @@
-import ./aim { Aim }
-import ./perch { Perch }
+import ./physics/aim { Aim }
+import ./rules/perch { Perch }
 
 fn heard(aim: Aim) -> List<Cue> {
   var yard = Yard(Perch.apple.branches()), listener = Listener(), cues = List<Cue>()

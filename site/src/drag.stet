@@ -1,8 +1,8 @@
 // The drag that aims a toss, from the press to the release.
-import ./aim { Aim }
-import ./plane { Point, point }
+import ./physics/aim { Aim }
 import ./play
 import ./pull { pulled }
+import ./rules/plane { Point, point }
 
 // The points are in pixels on the canvas.
 data Drag { pointer: Int, from: Point, to: Point, aim_before: Aim, is_taut: Bool = false }

@@ -1,8 +1,8 @@
 // A whole game: three rounds, each on a perch of its own.
-import ./aim { Aim }
-import ./perch { Perch }
-import ./scorecard { Scorecard, Side, Tally, tosses_per_round }
-import ./yard { Yard }
+import ./physics/aim { Aim }
+import ./physics/yard { Yard }
+import ./rules/perch { Perch }
+import ./rules/scorecard { Scorecard, Side, Tally, tosses_per_round }
 
 pub type Phase = aiming | moving | round_over | game_over
 

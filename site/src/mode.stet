@@ -1,5 +1,5 @@
 // Who is playing, and what the page calls them.
-import ./scorecard { Side }
+import ./rules/scorecard { Side }
 
 pub table Mode | title: Str      | blurb: Str {
   rival        | "Against Robin" | "Take turns with the computer, three snakes each."

@@ -1,6 +1,6 @@
 // Steps and questions that the page's tests share.
 import test_tabs { BrowserTab, TestColor, becomes_true, css, open_blank_tab, wait }
-import ./plane { Point }
+import ./rules/plane { Point }
 
 // With less motion asked for, the camera stays on the whole garden, so `color_of` can find things.
 pub fn open_game(mode: Str = "Two players", has_touch_screen: Bool = false) -> BrowserTab {

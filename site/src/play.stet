@@ -1,17 +1,17 @@
 // The game that's being played, and what the player can do to it.
 import random
-import ./aim { Aim }
+import ./art/director
 import ./cues
-import ./director
 import ./game { Game }
 import ./mode { Mode }
+import ./physics/aim { Aim }
+import ./physics/yard { tick_seconds }
 import ./report
 import ./rival
+import ./rules/scorecard { Side }
+import ./rules/scoring { Score }
 import ./saved
-import ./scorecard { Side }
-import ./scoring { Score }
 import ./sound
-import ./yard { tick_seconds }
 
 // This one coils round the apple tree's lowest branch, so that a first toss shows what's possible.
 const first_aim = Aim { degrees: 45, power: 26, tumble: 8 }

@@ -1,6 +1,6 @@
 // Aiming by a drag, as with a slingshot. Its slope sets the arc, and its length the power.
-import ./aim { Aim }
-import ./plane { Point }
+import ./physics/aim { Aim }
+import ./rules/plane { Point }
 
 // A drag shorter than this many pixels is a click, or has been taken back.
 const slack = 16.0

@@ -1,4 +1,4 @@
-import ./plane { point }
+import ./rules/plane { point }
 
 const start = Aim { degrees: 30, power: 30, tumble: -5 }
 

@@ -1,7 +1,7 @@
 // Puts what has happened into words.
 import ./mode { Mode }
-import ./scorecard { Side, Tally }
-import ./scoring { Score }
+import ./rules/scorecard { Side, Tally }
+import ./rules/scoring { Score }
 
 const ordinals: List<Text> = ["first", "second", "third", "fourth", "fifth", "sixth"]
 

@@ -2,10 +2,10 @@
 // running the physics, and has an unsteady hand.
 import math { pi }
 import random { Rng }
-import ./aim { Aim, Degrees, hand }
 import ./game { Game }
-import ./perch { Branch }
-import ./plane { distance }
+import ./physics/aim { Aim, Degrees, hand }
+import ./rules/perch { Branch }
+import ./rules/plane { distance }
 
 pub fn choose(game: Game, edit rng: Rng) -> Aim {
   appeals = List.filled_by(game.yard.branches.size, i => appeal(game, i))

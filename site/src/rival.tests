@@ -1,5 +1,5 @@
-import ./perch { Perch }
-import ./rope { head, tail }
+import ./physics/rope { head, tail }
+import ./rules/perch { Perch }
 
 test "Robin's best toss reaches each branch of each perch, side on" {
   for perch in Perch.all {

@@ -1,6 +1,6 @@
 // Each side's points, and a line on what has just happened.
 import ./play
-import ./scorecard { Side, tosses_per_round }
+import ./rules/scorecard { Side, tosses_per_round }
 import ./summary { Summary }
 
 pub view Scoreboard() {

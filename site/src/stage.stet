@@ -1,12 +1,12 @@
 // The canvas, and the loop that draws on it.
 import browser
 import ./art/brush { Pen }
+import ./art/camera { Shot, whole_garden }
+import ./art/director
 import ./art/scene { Aiming }
-import ./camera { Shot, whole_garden }
-import ./director
 import ./drag
-import ./plane { Point, point }
 import ./play
+import ./rules/plane { Point, point }
 
 pub view Stage() {
   <canvas

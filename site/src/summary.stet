@@ -1,10 +1,10 @@
 // The card that ends a round, or the game. It isn't a dialog, since the perch should stay in sight.
 import ./keys
-import ./perch { Perch }
 import ./play
 import ./report
+import ./rules/perch { Perch }
+import ./rules/scorecard { Tally }
 import ./saved
-import ./scorecard { Tally }
 
 pub view Summary() {
   live is_last = play.phase == :game_over

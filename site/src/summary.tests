@@ -1,6 +1,6 @@
 import test_tabs { css }
 import ./page_helpers { can_toss, color_of, is_bark, miss, news, open_game, toss }
-import ./plane { point }
+import ./rules/plane { point }
 
 with test_tabs
 

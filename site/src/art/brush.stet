@@ -1,8 +1,8 @@
 // The few strokes that everything is drawn with. They're in the garden's units, with y pointing up.
 import browser
 import math { tau }
-import ../camera { Frame }
-import ../plane { Point, point }
+import ../rules/plane { Point, point }
+import ./camera { Frame }
 
 pub type Pen = CanvasRenderingContext2D
 

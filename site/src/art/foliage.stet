@@ -1,8 +1,8 @@
 // A tree's leaves, which are only for show. They're never green, so that the snakes stand out.
 import browser
 import random
-import ../perch { Perch }
-import ../plane { Point, heading, point }
+import ../rules/perch { Perch }
+import ../rules/plane { Point, heading, point }
 import ./brush { Pen }
 
 table Tint | shade: Str | leaf: Str | glint: Str {

@@ -1,9 +1,9 @@
 // Shows how a toss will begin: its arc as dots, and its tumble as ghosts of the snake. The guide
 // stops short of the tree, and the rest is for the player to judge.
 import browser
-import ../aim { Aim }
-import ../rope { head, tail }
-import ../scorecard { Side }
+import ../physics/aim { Aim }
+import ../physics/rope { head, tail }
+import ../rules/scorecard { Side }
 import ./brush { Pen }
 import ./snake_art { Figure }
 

@@ -1,12 +1,12 @@
 // Puts the whole picture together, from back to front.
 import browser
-import ../aim { Aim, held_pose }
-import ../camera { Frame }
-import ../depth { depths, nearer }
 import ../game { Game }
-import ../perch { Branch }
-import ../plane { Point, distance, point }
+import ../physics/aim { Aim, held_pose }
+import ../rules/perch { Branch }
+import ../rules/plane { Point, distance, point }
 import ./brush { Pen }
+import ./camera { Frame }
+import ./depth { depths, nearer }
 import ./guide
 import ./scenery
 import ./snake_art { Figure }

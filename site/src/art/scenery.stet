@@ -1,10 +1,10 @@
 // The sky, the hills, the fence and the lawn. The rounds go from a spring morning to an autumn
 // dusk.
 import browser
-import ../camera { Frame }
-import ../perch { Perch }
-import ../plane { Point, point }
+import ../rules/perch { Perch }
+import ../rules/plane { Point, point }
 import ./brush { Pen }
+import ./camera { Frame }
 
 table Light | zenith: Str | horizon: Str | sun_height: F64 | far_hills: Str | near_hills: Str
     | fence: Str | lawn: Str {

@@ -1,8 +1,8 @@
 // A green rubber snake, with bands in its side's color.
 import browser
-import ../plane { Point, between, point }
-import ../rope { head, tail }
-import ../scorecard { Side }
+import ../physics/rope { head, tail }
+import ../rules/plane { Point, between, point }
+import ../rules/scorecard { Side }
 import ./brush { Pen }
 
 const outline = "#123f22"

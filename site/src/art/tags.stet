@@ -1,8 +1,8 @@
 // A tag under each snake that scores, with its branch's worth and its coils.
 import browser
-import ../plane { Point, point }
-import ../scorecard { Side }
-import ../scoring { Score }
+import ../rules/plane { Point, point }
+import ../rules/scorecard { Side }
+import ../rules/scoring { Score }
 import ./brush { Pen }
 import ./snake_art { Figure, color_of }
 

@@ -1,8 +1,8 @@
 // The child who tosses the snakes, in the shirt of the side whose turn it is.
 import browser
-import ../aim { hand }
-import ../plane { Point, between, point }
-import ../scorecard { Side }
+import ../physics/aim { hand }
+import ../rules/plane { Point, between, point }
+import ../rules/scorecard { Side }
 import ./brush { Pen }
 import ./snake_art { color_of }
 

@@ -1,10 +1,10 @@
 // The perch. Its trunk and leaves stand behind the plane of play, and each bough ends in a rung
 // that comes through that plane toward the viewer.
 import browser
-import ../depth { nearer }
-import ../perch { Branch, Perch }
-import ../plane { Point, between, point }
+import ../rules/perch { Branch, Perch }
+import ../rules/plane { Point, between, point }
 import ./brush { Pen }
+import ./depth { nearer }
 import ./foliage
 
 // How far a rung runs on each side of the plane of play.

@@ -1,13 +1,13 @@
 // One round's snakes on one perch. The yard runs the physics from a toss until everything is still,
 // and then scores every snake afresh.
+import ../rules/body { is_safe_move }
+import ../rules/coils { complete_coils }
+import ../rules/holders { Lifts }
+import ../rules/perch { Branch }
+import ../rules/scoring { Holder, Resting, Score }
 import ./aim { Aim }
-import ./body { is_safe_move }
-import ./coils { complete_coils }
-import ./holders { Lifts }
 import ./jaws
-import ./perch { Branch }
 import ./rope { step_seconds }
-import ./scoring { Holder, Resting, Score }
 import ./snake { Snake, Snapshot, same_bodies }
 import ./tangle { Tangle }
 

@@ -1,10 +1,10 @@
 // Makes a toss worth watching. The camera closes in and time slows as a snake catches, and the dull
 // part is hurried. None of this changes what happens, since the physics always takes the same
 // steps.
+import ../physics/rope { center_of_mass }
+import ../physics/yard { Yard }
+import ../rules/plane { distance, point }
 import ./camera { Shot, whole_garden }
-import ./plane { distance, point }
-import ./rope { center_of_mass }
-import ./yard { Yard }
 
 const close_up = point(340.0, 280.0)
 const close_up_range = 170.0

@@ -1,5 +1,5 @@
 // Which part of the garden is on the screen.
-import ./plane { Point, between, point }
+import ../rules/plane { Point, between, point }
 
 // A rectangle of the garden that has to be seen whole.
 pub data Shot { center: Point, size: Point }

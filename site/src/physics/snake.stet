@@ -1,10 +1,10 @@
 // A snake that has been thrown: the physics that proposes its moves, and the Body that takes them.
+import ../rules/body { Body, is_safe_move }
+import ../rules/holders { Lifts }
+import ../rules/perch { Branch }
+import ../rules/plane { Point, point, squared_distance }
 import ./aim { Aim, held_pose }
-import ./body { Body, is_safe_move }
 import ./contact
-import ./holders { Lifts }
-import ./perch { Branch }
-import ./plane { Point, point, squared_distance }
 import ./rope { Rope, masses }
 
 // A snake that's asleep stays exactly as it is until another comes up to it. One that has fallen

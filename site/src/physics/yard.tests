@@ -1,7 +1,7 @@
+import ../rules/body { link_count }
+import ../rules/perch { Perch }
+import ../rules/plane { Point, distance }
 import ./aim { Degrees, Power, Tumble }
-import ./body { link_count }
-import ./perch { Perch }
-import ./plane { Point, distance }
 
 fn toss(degrees: Degrees, power: Power, tumble: Tumble) -> Aim { Aim { degrees, power, tumble } }
 

@@ -1,7 +1,7 @@
 // What happens where a bead touches bark or grass. Each function pushes the beads out,
 // and returns the lift: how much mass it raised, times how far.
-import ./perch { Branch }
-import ./plane { Point, point }
+import ../rules/perch { Branch }
+import ../rules/plane { Point, point }
 import ./rope { Rope, masses, radii }
 
 // Coefficients of friction.

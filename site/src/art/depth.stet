@@ -1,10 +1,10 @@
 // The physics is flat, so a snake's coils all lie in one place. This spreads them out along the
 // branch for the picture, as real coils would lie.
-import ./coils { turns_along }
-import ./perch { Branch }
-import ./plane { Point, distance, point }
-import ./rope { head }
-import ./snake { Snake }
+import ../physics/rope { head }
+import ../physics/snake { Snake }
+import ../rules/coils { turns_along }
+import ../rules/perch { Branch }
+import ../rules/plane { Point, distance, point }
 
 // How far along its branch a snake goes in one turn.
 const pitch = 10.0

@@ -1,5 +1,5 @@
-import ./aim { Aim }
-import ./perch { Perch }
+import ../physics/aim { Aim }
+import ../rules/perch { Perch }
 
 fn just_landed(aim: Aim) -> Yard {
   var yard = Yard(Perch.apple.branches())

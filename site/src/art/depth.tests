@@ -1,4 +1,4 @@
-import ./plane { heading, point }
+import ../rules/plane { heading, point }
 
 const post = Branch { center: point(0.0, 0.0), radius: 4.0, worth: 1 }
 

@@ -1,8 +1,8 @@
 // Where snakes meet each other. A snake doesn't collide with itself, since its coils lie side by
 // side along the branch.
+import ../rules/plane { Point, point, squared_distance }
 import ./contact { push_out }
 import ./jaws
-import ./plane { Point, point, squared_distance }
 import ./rope { radii }
 import ./snake { BeadId, Snake, Snapshot, position, push_apart, same_bodies }
 

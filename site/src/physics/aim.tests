@@ -1,4 +1,4 @@
-import ./plane { distance }
+import ../rules/plane { distance }
 import ./rope { head, step_seconds, tail }
 
 fn flown_for_a_second(aim: Aim) -> List<Point> {

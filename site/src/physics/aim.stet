@@ -1,7 +1,7 @@
 // What the player chooses, and how a snake leaves the hand because of it.
 import math { tau }
-import ./body { bead_count, link_length }
-import ./plane { Point, heading, point }
+import ../rules/body { bead_count, link_length }
+import ../rules/plane { Point, heading, point }
 import ./rope { Rope, center_of_mass, gravity }
 
 pub type Degrees = Int where 15 <= it <= 80

@@ -1,7 +1,7 @@
 // How one snake moves by itself. It's a chain of weighted beads, stepped by position: every bead
 // drifts, the links pull them back together, and a bead's new velocity is how far it really went.
-import ./body { bead_count, link_count, link_length }
-import ./plane { Point, distance, point }
+import ../rules/body { bead_count, link_count, link_length }
+import ../rules/plane { Point, distance, point }
 
 pub const gravity = 620.0
 
