@@ -1,6 +1,8 @@
-import test_tabs { becomes_true, css, wait }
-import ./page_helpers { can_toss, color_of, is_bark, open_game, set_aim, shows_snake_near }
-import ./rules/plane { point }
+import test_tabs { BrowserTab, TestColor, becomes_true, css, wait }
+import ./page_helpers {
+  can_toss, color_of, is_bark, news, open_game, set_aim, shows_snake_near, toss,
+}
+import ./rules/plane { Point, point }
 
 with test_tabs
 
@@ -33,4 +35,35 @@ test "a tossed snake leaves the hand, and is drawn round the branch that caught 
   expect not can_toss(tab) and not shows_snake_near(tab, point(40.0, 150.0))
   expect becomes_true(10s, () => can_toss(tab))
   expect shows_snake_near(tab, point(492.0, 243.0))
+}
+
+test "the page survives someone who presses anything" {
+  set_time_limit(120s)
+  tab = open_game(mode: "Against Robin")
+  tab.run_random_steps(80)
+  expect tab.count(css("canvas")) == 1
+}
+
+test "a toss ends the same way at any frame rate, with the camera moving" {
+  tab = open_game()
+  tab.set_reduced_motion(false)
+  tab.set_frame_rate(each(4, 60))
+  toss(tab, 55, 66, 8)
+  expect news(tab) == "Gold’s snake scores 6: 3 for the branch, and 3 coils."
+}
+
+test "a snake that scores has a tag in its side's color" {
+  tab = open_game()
+  toss(tab, 45, 26, 8)
+  toss(tab, 55, 66, 8)
+  wait(200ms)
+  expect shows_color_under(tab, point(470.0, 235.0), TestColor { r: 255, g: 201, b: 40, a: 255 })
+  expect shows_color_under(tab, point(570.0, 440.0), TestColor { r: 221, g: 47, b: 127, a: 255 })
+}
+
+// Looks in the space below the snake, which is coiled up tight.
+fn shows_color_under(tab: BrowserTab, rung: Point, color: TestColor) -> Bool {
+  List
+    .filled_by(12, i => rung - point(0.0, 40.0 + F64(i) * 3.0))
+    .any(at => color_of(tab, at) == color)
 }
