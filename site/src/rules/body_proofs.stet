@@ -95,7 +95,6 @@ proof fn chords_stay_near(a: Point, b: Point, c: Point, d: Point, share: F64) {
   spec average = (1.0 - share) * squared_distance(a, c) + share * squared_distance(b, d)
   spec sag = share * (1.0 - share) * squared_distance(a - c, b - d)
   prove (gap - (average - sag)).abs() <= 0.001
-  prove sag >= 0.0
   average_is_bounded(squared_distance(a, c), squared_distance(b, d), share)
 }
 

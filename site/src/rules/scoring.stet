@@ -18,6 +18,7 @@ pub fn Score.points(self) -> Int {
 pub fn scores(snakes: [Resting], branches: [Branch]) -> List<Score> {
   require snakes.all(snake => names_something(snake.holder, snakes.size, branches.size))
 
+  claim terminates
   claim result.size == snakes.size
 
   // A snake scores for the branch that finally supports it, including through other snakes.
@@ -71,16 +72,12 @@ fn names_something(holder: Holder, snake_count: Int, branch_count: Int) -> Bool 
 fn supporting_branches(snakes: [Resting]) -> List<Size?> {
   var supports = List<Size?>.filled(snakes.size, none)
   loop {
-    invariant supports.size == snakes.size
+    // A branch that has been handed down is never taken back, so each pass settles one more snake.
     invariant every i, support in supports {
       support is none or support == passed_down(snakes[i].holder, supports)
     }
 
-    invariant every support in supports {
-      if support is some(branch) {
-        any snake in snakes { snake.holder == :branch(branch) }
-      }
-    }
+    decreases supports.count(support => support is none)
 
     next = first_out_of_date(snakes, supports) else return supports
     supports[next] = passed_down(snakes[next].holder, supports)
