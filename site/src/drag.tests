@@ -1,5 +1,5 @@
 import test_tabs { BrowserTab, css, wait }
-import ./page_helpers { can_toss, color_of, open_game, set_aim }
+import ./page_helpers { can_toss, color_of, open_game, set_aim, toss }
 
 with test_tabs
 
@@ -56,4 +56,42 @@ test "the guide's dots follow the arc that's set" {
   set_aim(tab, 45, 0, 0)
   wait(200ms)
   expect color_of(tab, dot).b == 255
+}
+
+test "the guide's ghosts turn the way that the tumble says" {
+  // After 0.2 s the center is at (110.7, 173.4), and a turn a second has tilted the snake by 72°.
+  tab = open_game()
+  (tail_behind, tail_ahead) = (point(63.1, 188.9), point(205.8, 204.3))
+  set_aim(tab, 45, 0, 20)
+  wait(200ms)
+  (behind, ahead) = (color_of(tab, tail_behind), color_of(tab, tail_ahead))
+  tab.type("Tumble", "-20")
+  wait(200ms)
+  expect color_of(tab, tail_behind).r > behind.r + 25 and color_of(tab, tail_ahead).r < ahead.r - 25
+}
+
+// At 30° and a speed of 500, an arc tops out at (214.6, 165.5).
+fn darkest_at_top_of_arc(tab: BrowserTab) -> Int {
+  List.filled_by(9, i => color_of(tab, point(210.0 + F64(i), 165.5)).r).min() else 0
+}
+
+test "a player sees the trail of their own last toss, and not the other's" {
+  tab = open_game()
+  toss(tab, 30, 0, 0)
+  set_aim(tab, 80, 100, 0)
+  wait(200ms)
+  without_trail = darkest_at_top_of_arc(tab)
+  toss(tab, 80, 0, 0)
+  set_aim(tab, 80, 100, 0)
+  wait(200ms)
+  expect darkest_at_top_of_arc(tab) < without_trail - 30
+}
+
+test "Space does nothing in the middle of a drag" {
+  tab = open_game()
+  pull_back(tab)
+  tab.press("space")
+  expect can_toss(tab)
+  tab.pointer_up()
+  expect not can_toss(tab)
 }

@@ -47,3 +47,17 @@ test "canceling a new game keeps the old one" {
   tab.press("escape")
   expect tab.texts(css(".at-stake")) == ["+4 at stake"]
 }
+
+test "a whole game against Robin ends, and the best score is the player's own" {
+  set_time_limit(240s)
+  tab = open_game(mode: "Against Robin")
+  while not tab.is_visible("Play again") {
+    if tab.is_visible("Next round") { tab.click("Next round") }
+    if can_toss(tab) { tab.click("Toss") }
+    wait(2s)
+  }
+
+  [yours, robins] = tab.texts(css(".banked")) else panic("there should be two cards")
+  expect yours != "0" and yours != robins
+  expect tab.texts(css(".best")) == ["Your best is {yours}."]
+}
