@@ -17,7 +17,7 @@ fn after(perch: Perch, aims: [Aim]) -> Yard {
 
 fn points(yard: Yard) -> List<Int> { yard.scores.map(score => score.points()) }
 
-// Counts coils another way: a snake that hangs with n coils crosses over the branch n + 1 times.
+// Counts coils another way: with n coils and both ends hanging, a snake crosses over n + 1 times.
 fn crossings_over(beads: [Point], center: Point) -> Int {
   var count = 0
   for i in 0..link_count {
@@ -33,6 +33,27 @@ test "a snake that meets a branch side on winds round it, and stays" {
   yard = after(:apple, [toss(45, 26, 8)])
   expect yard.scores == [Score { holder: :branch(0), branch: 0, worth: 1, coils: 3 }]
   expect crossings_over(yard.snakes[0].body.beads, yard.branches[0].center) == 4
+}
+
+test "coils earn their bonus on every branch of every perch" {
+  (perch, branch, next, worth, coils) = each(
+    (Perch.apple, 0, toss(35, 81, 19), 1, 2),
+    (Perch.apple, 1, toss(70, 79, -19), 2, 2),
+    (Perch.apple, 2, toss(54, 73, 0), 3, 3),
+    (Perch.willow, 0, toss(25, 71, -14), 1, 3),
+    (Perch.willow, 1, toss(32, 92, -3), 2, 3),
+    (Perch.willow, 2, toss(61, 52, 4), 2, 2),
+    (Perch.willow, 3, toss(66, 84, 5), 4, 2),
+    (Perch.oak, 0, toss(28, 82, -2), 1, 3),
+    (Perch.oak, 1, toss(69, 61, 5), 2, 2),
+    (Perch.oak, 2, toss(48, 53, 8), 3, 3),
+    (Perch.oak, 3, toss(65, 77, 4), 4, 3),
+    (Perch.oak, 4, toss(66, 75, 17), 5, 2),
+  )
+  yard = after(perch, [next])
+  score = yard.scores[0]
+  expect score.branch == branch and score.worth == worth and score.coils == coils
+  expect crossings_over(yard.snakes[0].body.beads, yard.branches[branch].center) == coils + 1
 }
 
 test "a snake that falls short lies on the lawn, and scores nothing" {

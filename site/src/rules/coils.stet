@@ -23,6 +23,20 @@ pub fn winding(beads: [Point], center: Point) -> F64 {
 
 // Part of a turn counts for nothing, and parts on two branches don't add up to one.
 pub fn complete_coils(beads: [Point], branches: [Branch]) -> u8 {
-  count = branches.sum(branch => winding(beads, branch.center).floor().to_int_clamped(0, 255))
+  claim result == min(branches.sum(branch => whole_turns(winding(beads, branch.center))), 255)
+
+  // Nobody loses a coil because of the branch that it's on, or gets one without going right round.
+  claim every branch in branches { result >= whole_turns(winding(beads, branch.center)) }
+  claim if branches.all(branch => winding(beads, branch.center) < 1.0) { result == 0 }
+
+  count = branches.sum(branch => whole_turns(winding(beads, branch.center)))
   u8(min(count, 255))
+}
+
+fn whole_turns(turns: F64) -> Int {
+  claim 0 <= result <= 255
+  claim if turns < 1.0 { result == 0 }
+  claim if 0.0 <= turns <= 255.0 { F64(result) == turns.floor() }
+
+  turns.floor().to_int_clamped(0, 255)
 }
