@@ -37,10 +37,10 @@ pub fn hold_on(edit snakes: [Snake]) {
   }
 }
 
-// A fallen snake is out of play, so nothing can go on holding it.
+// A fallen snake is out of play, so it lets go, and nothing can go on holding it.
 pub fn drop_the_fallen(edit snakes: [Snake]) {
   for i in 0..snakes.size {
     prey = snakes[i].bite else continue
-    if snakes[prey.snake].state == :fallen { snakes[i].bite = none }
+    if snakes[i].state == :fallen or snakes[prey.snake].state == :fallen { snakes[i].bite = none }
   }
 }

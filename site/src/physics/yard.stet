@@ -166,12 +166,13 @@ fn Yard.come_to_rest(edit self) {
   jaws.drop_the_fallen(edit @snakes)
 }
 
-// A snake that slept through the toss is held as it was before.
+// A snake that slept through the toss is held as it was before. A fallen one is the lawn's, since
+// whatever it fell on can be dragged away without waking it.
 fn Yard.holders(self) -> List<Holder> {
-  var holders = List.filled_by(@snakes.size, i => if @snakes[i].is_awake() {
-    Holder.lawn
-  } else {
+  var holders = List.filled_by(@snakes.size, i => if @snakes[i].state == :asleep {
     @scores[i].holder
+  } else {
+    Holder.lawn
   })
 
   for i, snake in @snakes {

@@ -5,13 +5,14 @@ import ./aim { Degrees, Power, Tumble }
 
 fn toss(degrees: Degrees, power: Power, tumble: Tumble) -> Aim { Aim { degrees, power, tumble } }
 
+fn play(edit yard: Yard, next: Aim) {
+  yard.toss(next)
+  while not yard.is_at_rest() { yard.tick() }
+}
+
 fn after(perch: Perch, aims: [Aim]) -> Yard {
   var yard = Yard(perch.branches())
-  for next in aims {
-    yard.toss(next)
-    while not yard.is_at_rest() { yard.tick() }
-  }
-
+  for next in aims { play(edit yard, next) }
   yard
 }
 
@@ -90,6 +91,46 @@ test "a later snake can unwind the first" {
 test "a later snake can knock the first to the lawn" {
   expect points(after(:apple, [toss(45, 26, -12)])) == [1]
   expect points(after(:apple, [toss(45, 26, -12), toss(45, 20, 12)])) == [0, 0]
+}
+
+test "a later snake lands where a fallen one lies, as if it weren't there" {
+  alone = after(:apple, [toss(20, 0, 0)]).snakes[0].body
+  yard = after(:apple, [toss(20, 0, 0); 2])
+  expect yard.snakes[0].body == alone and yard.snakes[1].body == alone
+}
+
+// In both, a snake falls with its jaws on one that's still in play, or the other way about.
+test "no jaws join a fallen snake to another" {
+  yard = each(after(:willow, [toss(43, 43, 2); 5]), after(:oak, half_hung))
+  expect yard.snakes.any(snake => snake.state == :fallen)
+  for snake in yard.snakes {
+    prey = snake.bite else continue
+    expect snake.state != :fallen and yard.snakes[prey.snake].state != :fallen
+  }
+}
+
+test "snakes that lie on a heap of fallen ones score nothing, and sink through it if they wake" {
+  var yard = after(:willow, [toss(43, 43, 2); 5])
+  expect yard.snakes.map(snake => snake.state) == [:asleep, :asleep, :fallen, :fallen, :fallen]
+  expect points(yard) == [0; 5]
+
+  heap = copy yard.snakes
+  play(edit yard, toss(20, 30, 0))
+  expect yard.snakes.all(snake => snake.state == :fallen) and points(yard) == [0; 6]
+  for i in 2..5 { expect yard.snakes[i].body == heap[i].body }
+}
+
+// The third snake trails from the second's jaws to the lawn, and the fifth falls on its low end.
+const half_hung: List<Aim> = [
+  toss(39, 63, -11), toss(53, 32, 5), toss(44, 14, 24), toss(29, 88, -23), toss(76, 38, 3),
+]
+
+test "a fallen snake doesn't score when the one that it fell on is lifted off the lawn" {
+  var yard = after(:oak, half_hung)
+  expect yard.snakes[4].state == :fallen and yard.scores[4].holder == :snake(2)
+  expect points(yard) == [5, 2, 0, 0, 0]
+  play(edit yard, toss(17, 17, 4))
+  expect yard.snakes[4].state == :fallen and points(yard) == [5, 2, 1, 0, 0, 0]
 }
 
 test "a snake whose move is refused stays where it was, and then carries on" {
