@@ -1,6 +1,6 @@
 import ../rules/body { link_count }
 import ../rules/perch { Perch }
-import ../rules/plane { Point, distance }
+import ../rules/plane { Point, distance, point }
 import ./aim { Degrees, Power, Tumble }
 
 fn toss(degrees: Degrees, power: Power, tumble: Tumble) -> Aim { Aim { degrees, power, tumble } }
@@ -131,6 +131,69 @@ test "a fallen snake doesn't score when the one that it fell on is lifted off th
   expect points(yard) == [5, 2, 0, 0, 0]
   play(edit yard, toss(17, 17, 4))
   expect yard.snakes[4].state == :fallen and points(yard) == [5, 2, 1, 0, 0, 0]
+}
+
+fn furthest_move(from: [Snake], to: [Snake]) -> F64 {
+  var furthest = 0.0
+  for i, snake in from {
+    for bead, at in snake.body.beads {
+      furthest = max(furthest, distance(at, to[i].body.beads[bead]))
+    }
+  }
+
+  furthest
+}
+
+// One coils, one is only draped, one swings from another by its jaws, and one slides off.
+const swingers: List<List<Aim>> = [
+  [toss(45, 26, 8)],
+  [toss(45, 26, -12)],
+  [toss(55, 66, 8), toss(55, 50, 6)],
+  [toss(45, 26, -12), toss(45, 20, 12)],
+]
+
+test "snakes are scored only once they've stopped moving" {
+  var yard = Yard(Perch.apple.branches())
+  for next in each(swingers) {
+    var earlier = copy yard
+    play(edit yard, next)
+    earlier.toss(next)
+    while earlier.seconds_since_toss() < yard.seconds_since_toss() - 0.25 { earlier.tick() }
+    expect furthest_move(earlier.snakes, yard.snakes) <= 0.25
+    expect earlier.scores.size == yard.scores.size - 1
+  }
+}
+
+test "snakes that have been scored would stay put, and score the same, if the physics ran on" {
+  yard = after(:apple, each(swingers))
+  var later = copy yard
+  for _ in 0..8 {
+    for edit snake in later.snakes {
+      if snake.state == :asleep { snake.state = :awake }
+    }
+
+    while not later.is_at_rest() { later.tick() }
+    expect furthest_move(yard.snakes, later.snakes) < 1.0 and points(later) == points(yard)
+  }
+}
+
+test "a tangle that still trembles after twelve seconds is soon taken to be at rest" {
+  var yard = after(:apple, [toss(61, 55, -16)])
+  yard.toss(toss(67, 53, -8))
+  while not yard.is_at_rest() and yard.seconds_since_toss() < 16.0 { yard.tick() }
+  expect yard.is_at_rest() and yard.seconds_since_toss() > 12.0
+}
+
+test "a toss ends within 24 seconds, even if its snake is kept flying to and fro" {
+  var yard = Yard([])
+  yard.toss(toss(80, 100, 0))
+  for tick in 0..24 * 480 {
+    velocity = point(if (tick + 240) / 480 % 2 == 0 { 2300.0 } else { -2300.0 }, 10.0)
+    for edit bead in yard.snakes[0].rope.beads { bead.velocity = velocity }
+    yard.tick()
+  }
+
+  expect yard.is_at_rest() and yard.seconds_since_toss() > 20.0
 }
 
 test "a snake whose move is refused stays where it was, and then carries on" {
