@@ -49,6 +49,13 @@ pub fn center_of_mass(positions: [Point]) -> Point {
   moment / total_mass
 }
 
+// That of its center of mass.
+pub fn Rope.velocity(self) -> Point {
+  var momentum = point(0.0, 0.0)
+  for i, bead in @beads { momentum += bead.velocity * masses[i] }
+  momentum / total_mass
+}
+
 // Begins a step. `drag` is the share of its speed that a bead loses in a second.
 pub fn Rope.drift(edit self, drag: F64) {
   kept = 1.0 - drag * step_seconds

@@ -7,6 +7,9 @@ import ./aim { Aim, held_pose }
 import ./contact
 import ./rope { Rope, masses }
 
+// The share of its speed that a snake keeps when a move is refused.
+const speed_kept = 0.8
+
 // A snake that's asleep stays exactly as it is until another comes up to it. One that has fallen
 // lies to the side on the lawn, where nothing reaches it.
 pub type State = awake | asleep | fallen
@@ -20,11 +23,14 @@ pub data Snake {
   state: State = :awake,
   bite: BeadId? = none,
   refused_moves: Int = 0,
+
+  // How fast the whole snake was going in its last move.
+  velocity: Point,
 }
 
 pub fn Snake.thrown(aim: Aim, branches: [Branch]) -> Snake {
   body = Body.of(held_pose, branches) else panic("a branch is in the thrower's way")
-  Snake { body, rope: aim.launch(), lifts: Lifts.zero(branches.size, 0) }
+  Snake { body, rope: aim.launch(), lifts: Lifts.zero(branches.size, 0), velocity: aim.velocity() }
 }
 
 pub fn Snake.is_awake(self) -> Bool { @state == :awake }
@@ -39,17 +45,23 @@ pub fn Snake.meet_scenery(edit self) {
   @lifts.lawn += contact.meet_lawn(edit @rope)
 }
 
-// Moves the body to where the physics has got to. If the body refuses, the physics goes back to the
-// body, and carries on from a standstill.
+// Moves the body to where the physics has got to, unless the body refuses.
 pub fn Snake.commit(edit self) {
   claim is_safe_move(old @body, @body)
 
-  if @body.move_to(@rope.positions()) { return }
+  if @body.move_to(@rope.positions()) { @velocity = @rope.velocity() } else { @go_back() }
+}
+
+// The physics goes back to the body. The snake loses its whirl, but carries on the way it was
+// going, a little slower each time until it finds a move that's taken.
+fn Snake.go_back(edit self) {
   @refused_moves += 1
-  for i, edit bead in @rope.beads {
-    bead.at = @body.beads[i]
-    bead.velocity = point(0.0, 0.0)
-  }
+  @velocity = @velocity * speed_kept
+  @rope = Rope(@body.beads, _ => @velocity)
+
+  // A step would snap any stretch out of the links at once, and that move could be refused too,
+  // over and over. So it's let out here, where it gives the beads no speed.
+  @rope.pull_taut(false)
 }
 
 pub spec fn same_bodies(before: [Snake], after: [Snake]) -> Bool {

@@ -2,6 +2,7 @@ import ../rules/body { link_count }
 import ../rules/perch { Perch }
 import ../rules/plane { Point, distance, point }
 import ./aim { Degrees, Power, Tumble }
+import ./rope { center_of_mass }
 
 fn toss(degrees: Degrees, power: Power, tumble: Tumble) -> Aim { Aim { degrees, power, tumble } }
 
@@ -206,6 +207,32 @@ test "a snake whose move is refused stays where it was, and then carries on" {
   expect yard.snakes[0].refused_moves == 1 and yard.snakes[0].body == pose
   while not yard.is_at_rest() { yard.tick() }
   expect yard.snakes[0].refused_moves == 1 and yard.snakes[0].state == :fallen
+}
+
+// The first three were once refused again and again, until the snake seemed to be at rest in the
+// air.
+test "a lone toss that has a move refused has only one, and ends on the lawn" {
+  yard = each(
+    after(:apple, [toss(52, 45, -6)]),
+    after(:apple, [toss(19, 93, -12)]),
+    after(:apple, [toss(23, 69, -10)]),
+    after(:apple, [toss(43, 51, -6)]),
+    after(:willow, [toss(44, 51, 5)]),
+  )
+  expect yard.snakes[0].refused_moves == 1 and yard.snakes[0].state == :fallen
+}
+
+test "a refused move slows a flying snake a little, and doesn't stop it dead" {
+  // At 60° and a speed of 500, it goes 25 across in a tenth of a second, which is 48 ticks.
+  var yard = Yard([])
+  yard.toss(toss(60, 0, 8))
+  for _ in 0..480 { yard.tick() }
+  yard.snakes[0].rope.beads[20].at.x = F64.nan()
+  yard.tick()
+  from = center_of_mass(yard.snakes[0].body.beads)
+  for _ in 0..48 { yard.tick() }
+  gone = center_of_mass(yard.snakes[0].body.beads) - from
+  expect yard.snakes[0].refused_moves == 1 and gone.x.is_near(20.0, 0.1) and gone.y < -15.0
 }
 
 // The Body keeps the rules whatever the physics does. This checks that the physics doesn't lean on

@@ -1,0 +1,79 @@
+// Plays many rounds at random, and judges each toss by where the snakes lie, as someone on the lawn
+// would. It doesn't use the lifts or the angles that the yard scores by.
+import random { Rng }
+import ../rules/body { link_count }
+import ../rules/perch { Perch }
+import ../rules/plane { Point, distance }
+import ./aim { Aim }
+import ./yard { Yard }
+
+// A third of these go anywhere, and the rest go toward the tree, where they tangle.
+fn random_aim(edit rng: Rng) -> Aim {
+  tumble = rng.between(-24, 24)
+  if rng.below(3) == 0 {
+    Aim { degrees: rng.between(15, 80), power: rng.between(0, 100), tumble }
+  } else {
+    Aim { degrees: rng.between(45, 65), power: rng.between(25, 80), tumble }
+  }
+}
+
+// The thickest part of a snake is its head, which has a radius of 5.5.
+fn touches_its_holder(yard: Yard, snake: Size) -> Bool {
+  yard.snakes[snake].body.beads.any(bead => match yard.scores[snake].holder {
+    :lawn => bead.y < 6.0
+    :branch(i) => distance(bead, yard.branches[i].center) < yard.branches[i].radius + 6.0
+    :snake(i) => yard.snakes[i].body.beads.any(other => distance(bead, other) < 12.0)
+  })
+}
+
+// The most times running that the body crosses the same way over `center`, with each crossing back
+// undoing one. That's n or n + 1 if it has n complete coils.
+fn laps(beads: [Point], center: Point) -> Int {
+  var net = 0, least = 0, most = 0
+  for i in 0..link_count {
+    (was_left, is_left) = (beads[i].x < center.x, beads[i + 1].x < center.x)
+    if beads[i].y < center.y or was_left == is_left { continue }
+    net += if is_left { 1 } else { -1 }
+    (least, most) = (min(least, net), max(most, net))
+  }
+
+  most - least
+}
+
+fn expect_fair_scores(yard: Yard) {
+  for i, snake in yard.snakes {
+    (score, beads) = (yard.scores[i], snake.body.beads)
+    if snake.state == :fallen {
+      expect score.points() == 0 and beads.all(bead => bead.y < 45.0)
+      continue
+    }
+
+    expect touches_its_holder(yard, i)
+    if beads.all(bead => bead.y > 100.0) { expect score.branch is not none }
+    if score.branch is none { continue }
+    counts = yard.branches.map(branch => laps(beads, branch.center))
+    expect counts.sum(count => max(count - 1, 0)) <= score.coils <= counts.sum()
+  }
+}
+
+test "of 600 tosses at each perch, all are scored fairly, and one at most has a move refused" {
+  set_time_limit(300s)
+  perch = each(Perch.all)
+  var rng = random.new(Int(perch)), refused_moves = 0, long_tosses = 0, hangers = 0
+  for _ in 0..100 {
+    var yard = Yard(perch.branches())
+    for _ in 0..6 {
+      yard.toss(random_aim(edit rng))
+      while not yard.is_at_rest() { yard.tick() }
+      expect_fair_scores(yard)
+      if yard.seconds_since_toss() > 12.0 { long_tosses += 1 }
+    }
+
+    refused_moves += yard.snakes.sum(snake => snake.refused_moves)
+    hangers += yard.scores.count(score => score.holder is :snake(_) and score.points() > 0)
+  }
+
+  expect refused_moves <= 1
+  expect long_tosses <= 3
+  expect hangers >= 10
+}
