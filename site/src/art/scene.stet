@@ -2,11 +2,12 @@
 import browser
 import ../game { Game }
 import ../physics/aim { Aim, held_pose }
+import ../rules/body { is_unstretched }
 import ../rules/perch { Branch }
 import ../rules/plane { Point, distance, point }
 import ./brush { Pen }
 import ./camera { Frame }
-import ./depth { depths, nearer }
+import ./depth { nearer, poses_seen }
 import ./guide
 import ./scenery
 import ./snake_art { Figure }
@@ -62,15 +63,10 @@ fn is_behind_rung(bead: Point, branch: Branch) -> Bool {
 }
 
 fn figures_of(game: Game) -> List<Figure> {
-  snakes = game.yard.snakes
-  all_depths = depths(snakes, game.yard.branches)
-  seen = List.filled_by(snakes.size, i => {
-    List.filled_by(
-      all_depths[i].size,
-      bead => snakes[i].body.beads[bead] + nearer * all_depths[i][bead],
-    )
-  })
+  claim every figure in result { is_unstretched(figure.beads) }
 
+  snakes = game.yard.snakes
+  seen = poses_seen(snakes, game.yard.branches)
   List.filled_by(snakes.size, i => {
     prey = snakes[i].bite.map(bitten => seen[bitten.snake][bitten.bead])
     shaded = snakes[i].body.beads.map(

@@ -48,10 +48,13 @@ pub spec fn is_safe_move(before: Body, after: Body) -> Bool {
 }
 
 pub fn is_sound(beads: [Point], branches: [Branch]) -> Bool {
-  beads.size == bead_count
+  is_unstretched(beads)
     and beads.all(bead => is_in_garden(bead))
-    and every i in 0..link_count { is_link(beads[i], beads[i + 1]) }
     and branches.all(branch => beads.all(bead => is_clear(bead, branch)))
+}
+
+pub fn is_unstretched(beads: [Point]) -> Bool {
+  beads.size == bead_count and every i in 0..link_count { is_link(beads[i], beads[i + 1]) }
 }
 
 pub fn is_short_move(from: [Point], to: [Point]) -> Bool {

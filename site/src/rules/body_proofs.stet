@@ -1,6 +1,6 @@
 // A Body only tests its beads, and only where a move ends. These proofs show that this is enough
 // for the brief's rules, at every point along the snake and at every moment of the move.
-import ./body { Body, is_safe_move, link_count }
+import ./body { Body, is_safe_move, is_unstretched, link_count }
 import ./plane { Point, between, squared_distance }
 
 pub proof fn never_stretches(body: Body, link: Int) {
@@ -8,6 +8,12 @@ pub proof fn never_stretches(body: Body, link: Int) {
 
   // A link is 5 long at rest, and 3% more than that is 5.15.
   claim squared_distance(body.beads[link], body.beads[link + 1]).sqrt() <= 5.1501
+}
+
+// The picture of a snake is held to the same limit.
+pub proof fn never_looks_stretched(pose: [Point], link: Int) {
+  require is_unstretched(pose), 0 <= link < link_count
+  claim squared_distance(pose[link], pose[link + 1]).sqrt() <= 5.1501
 }
 
 // `after` is any pose that `move_to` accepts from `before`. The point `along` a link, at the moment
