@@ -1,5 +1,6 @@
 // A whole game: three rounds, each on a perch of its own.
 import ./physics/aim { Aim }
+import ./physics/snake { moved_safely, one_was_thrown }
 import ./physics/yard { Yard }
 import ./rules/perch { Perch }
 import ./rules/scorecard { Scorecard, Side, Tally, tosses_per_round }
@@ -15,6 +16,8 @@ pub type Game {
   // Who threw each snake in the yard.
   pub readonly throwers: List<Side> = [],
 }
+  // The snakes meet the branches of the perch that's shown.
+  claim identical(@yard.branches, @perch.branches())
 
 pub fn Game.new(is_solo: Bool) -> Game { Game { card: Scorecard(is_solo) } }
 
@@ -33,7 +36,8 @@ pub fn Game.at_stake(self) -> Tally {
 // Does nothing unless it's time for a toss.
 pub fn Game.toss(edit self, aim: Aim) {
   claim if old @phase != :aiming { identical(self, old self) }
-  claim identical(@card, old @card)
+  claim if old @phase == :aiming { one_was_thrown(old @yard.snakes, @yard.snakes) }
+  claim identical(@card, old @card) and @perch == old @perch
 
   if @phase != :aiming { return }
   @throwers.push(@next_thrower())
@@ -42,6 +46,9 @@ pub fn Game.toss(edit self, aim: Aim) {
 }
 
 pub fn Game.tick(edit self) {
+  claim if old @phase != :moving { identical(self, old self) }
+  claim moved_safely(old @yard.snakes, @yard.snakes) and @perch == old @perch
+
   // No score is safe until the round ends, which is when the last snake and all the rest are still.
   claim if old @phase == :moving and @yard.is_at_rest() and @throwers.size >= tosses_per_round {
     @card.rounds == old @card.rounds + [(old @card).tally(@yard.scores)]
@@ -64,6 +71,9 @@ pub fn Game.tick(edit self) {
 // Does nothing unless a round has just ended, and there's another to play.
 pub fn Game.start_next_round(edit self) {
   claim identical(@card, old @card)
+
+  // The perch never changes under a snake.
+  claim if old @phase == :round_over { @yard.snakes.is_empty() } else { identical(self, old self) }
 
   if @phase != :round_over { return }
   @perch = Perch.all[@card.rounds.size]

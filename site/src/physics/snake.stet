@@ -29,6 +29,9 @@ pub data Snake {
 }
 
 pub fn Snake.thrown(aim: Aim, branches: [Branch]) -> Snake {
+  claim identical(result.body.branches, branches) and identical(result.body.beads, held_pose)
+  claim result.is_awake() and result.bite is none
+
   body = Body.of(held_pose, branches) else panic("a branch is in the thrower's way")
   Snake { body, rope: aim.launch(), lifts: Lifts.zero(branches.size, 0), velocity: aim.velocity() }
 }
@@ -66,6 +69,18 @@ fn Snake.go_back(edit self) {
 
 pub spec fn same_bodies(before: [Snake], after: [Snake]) -> Bool {
   before.size == after.size and every i, snake in after { identical(snake.body, before[i].body) }
+}
+
+// Each snake has made one move of the kind that's proved to be safe.
+pub spec fn moved_safely(before: [Snake], after: [Snake]) -> Bool {
+  before.size == after.size and every i, snake in after { is_safe_move(before[i].body, snake.body) }
+}
+
+// There's one more snake, which starts in the thrower's hand, and the others are where they were.
+pub spec fn one_was_thrown(before: [Snake], after: [Snake]) -> Bool {
+  after.size == before.size + 1
+    and identical(after[before.size].body.beads, held_pose)
+    and every i, snake in before { identical(after[i].body, snake.body) }
 }
 
 pub fn position(snakes: [Snake], id: BeadId) -> Point { snakes[id.snake].rope.beads[id.bead].at }

@@ -8,7 +8,7 @@ import ../rules/scoring { Holder, Resting, Score }
 import ./aim { Aim }
 import ./jaws
 import ./rope { step_seconds }
-import ./snake { Snake, Snapshot, same_bodies }
+import ./snake { Snake, Snapshot, moved_safely, one_was_thrown, same_bodies }
 import ./tangle { Tangle }
 
 const steps_per_tick = 4
@@ -38,6 +38,8 @@ pub type Yard {
   ticks_since_toss: Int = 0,
   ticks_since_landing: Int? = none,
 }
+  // The branches that a snake is kept out of are the yard's own.
+  claim every snake in @snakes { identical(snake.body.branches, @branches) }
 
 pub fn Yard.new(branches: [Branch]) -> Yard { Yard { branches } }
 
@@ -52,6 +54,7 @@ pub fn Yard.seconds_since_landing(self) -> F64? {
 
 pub fn Yard.toss(edit self, aim: Aim) {
   require @is_at_rest()
+  claim one_was_thrown(old @snakes, @snakes) and identical(@branches, old @branches)
 
   @snakes.push(Snake.thrown(aim, @branches))
   @ticks_since_toss = 0
@@ -62,8 +65,7 @@ pub fn Yard.toss(edit self, aim: Aim) {
 // Moves everything on by `tick_seconds`.
 pub fn Yard.tick(edit self) {
   // Whatever the physics does, each snake makes one move of the kind that's proved to be safe.
-  claim @snakes.size == old @snakes.size
-  claim every i, snake in @snakes { is_safe_move((old @snakes)[i].body, snake.body) }
+  claim moved_safely(old @snakes, @snakes) and identical(@branches, old @branches)
 
   if @is_at_rest() { return }
   @propose_moves()
