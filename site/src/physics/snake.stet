@@ -71,6 +71,14 @@ pub spec fn same_bodies(before: [Snake], after: [Snake]) -> Bool {
   before.size == after.size and every i, snake in after { identical(snake.body, before[i].body) }
 }
 
+// No snake has moved, and none has changed its state, except to wake from sleep.
+pub spec fn at_most_woken(before: [Snake], after: [Snake]) -> Bool {
+  before.size == after.size and every i, snake in after {
+    identical(snake.body, before[i].body)
+      and (snake.state == before[i].state or (before[i].state == :asleep and snake.is_awake()))
+  }
+}
+
 // Each snake has made one move of the kind that's proved to be safe.
 pub spec fn moved_safely(before: [Snake], after: [Snake]) -> Bool {
   before.size == after.size and every i, snake in after { is_safe_move(before[i].body, snake.body) }

@@ -4,7 +4,7 @@ import ../rules/plane { Point, point, squared_distance }
 import ./contact { push_out }
 import ./jaws
 import ./rope { radii }
-import ./snake { BeadId, Snake, Snapshot, position, push_apart, same_bodies }
+import ./snake { BeadId, Snake, Snapshot, at_most_woken, position, push_apart }
 
 const rubber_grip = 0.5
 
@@ -25,7 +25,7 @@ pub fn Tangle.new() -> Tangle { Tangle { pairs: [], paired_at: Snapshot.of([]) }
 
 // Finds the beads that may soon touch, and wakes their snakes.
 pub fn Tangle.refresh(edit self, edit snakes: [Snake]) {
-  claim same_bodies(old snakes, snakes)
+  claim at_most_woken(old snakes, snakes)
 
   if @paired_at.still_fits(snakes, pairing_margin / 4.0) { return }
   @paired_at = Snapshot.of(snakes)
@@ -40,6 +40,8 @@ pub fn Tangle.refresh(edit self, edit snakes: [Snake]) {
 }
 
 fn near_pairs(snakes: [Snake]) -> List<Pair> {
+  claim every pair in result { pair.is_in_play(snakes) }
+
   var pairs = List<Pair>()
   for first, one in snakes {
     for second, other in snakes[..first] {
@@ -66,7 +68,7 @@ fn add_pairs(edit pairs: List<Pair>, snakes: [Snake], first: Size, second: Size)
 
 // Pushes apart the beads that overlap, and holds together those that are bitten.
 pub fn Tangle.separate(self, edit snakes: [Snake]) {
-  claim same_bodies(old snakes, snakes)
+  claim at_most_woken(old snakes, snakes)
 
   for pair in @pairs {
     offset = position(snakes, pair.first) - position(snakes, pair.second)
@@ -89,6 +91,13 @@ pub fn Tangle.remember_creep(edit self, snakes: [Snake]) {
     creep = if gap < longest_creep { pair.creep + pair.motion(snakes) } else { point(0.0, 0.0) }
     pair.creep = creep * (longest_creep / max(creep.length(), longest_creep))
   }
+}
+
+spec fn Pair.is_in_play(self, snakes: [Snake]) -> Bool {
+  @first.snake < snakes.size
+    and snakes[@first.snake].state != :fallen
+    and @second.snake < snakes.size
+    and snakes[@second.snake].state != :fallen
 }
 
 fn Pair.reach(self) -> F64 { radii[@first.bead] + radii[@second.bead] }

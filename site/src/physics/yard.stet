@@ -1,18 +1,21 @@
 // One round's snakes on one perch. The yard runs the physics from a toss until everything is still,
 // and then scores every snake afresh.
-import ../rules/body { is_safe_move }
 import ../rules/coils { complete_coils }
 import ../rules/holders { Lifts }
 import ../rules/perch { Branch }
+import ../rules/plane { Point }
 import ../rules/scoring { Holder, Resting, Score }
 import ./aim { Aim }
 import ./jaws
 import ./rope { step_seconds }
-import ./snake { Snake, Snapshot, moved_safely, one_was_thrown, same_bodies }
+import ./snake { Snake, Snapshot, at_most_woken, moved_safely, one_was_thrown, same_bodies }
 import ./tangle { Tangle }
 
 const steps_per_tick = 4
 pub const tick_seconds = step_seconds * F64(steps_per_tick)
+pub const ticks_per_second = 480
+
+expect tick_seconds * F64(ticks_per_second) == 1.0
 
 // A step makes passes over the links and the contacts until the links give by no more than this,
 // which is half of what a Body allows. One pass is nearly always enough.
@@ -26,6 +29,7 @@ const most_passes_between_snakes = 8
 // The snakes are at rest when no bead has gone further than this in a quarter of a second.
 const stillness = 0.25
 const ticks_per_watch = 120
+const strict_ticks = 12 * ticks_per_second
 
 pub type Yard {
   pub readonly branches: List<Branch>,
@@ -40,6 +44,27 @@ pub type Yard {
 }
   // The branches that a snake is kept out of are the yard's own.
   claim every snake in @snakes { identical(snake.body.branches, @branches) }
+  // At rest, no score is stale. Each snake has one, and it's for where the snake lies now.
+  claim if @snakes.all(snake => not snake.is_awake()) {
+    @scores.size == @snakes.size and every i, score in @scores {
+      follows_its_holder(score, @scores) and is_earned(score, @snakes[i].body.beads, @branches)
+    }
+  }
+
+spec fn follows_its_holder(score: Score, scores: [Score]) -> Bool {
+  match score.holder {
+    :lawn => score.branch is none
+    :branch(branch) => score.branch == branch
+    :snake(other) => other < scores.size and score.branch == scores[other].branch
+  }
+}
+
+spec fn is_earned(score: Score, beads: [Point], branches: [Branch]) -> Bool {
+  branch = score.branch else return score.worth == 0 and score.coils == 0
+  branch < branches.size
+    and score.worth == branches[branch].worth
+    and score.coils == complete_coils(beads, branches)
+}
 
 pub fn Yard.new(branches: [Branch]) -> Yard { Yard { branches } }
 
@@ -67,6 +92,12 @@ pub fn Yard.tick(edit self) {
   // Whatever the physics does, each snake makes one move of the kind that's proved to be safe.
   claim moved_safely(old @snakes, @snakes) and identical(@branches, old @branches)
 
+  // Scores change only as a toss ends. In its first twelve seconds, that takes real stillness.
+  claim if old @is_at_rest() or not @is_at_rest() { identical(@scores, old @scores) }
+  claim if not old @is_at_rest() and @is_at_rest() and @ticks_since_toss <= 12 * ticks_per_second {
+    (old @last_seen).still_fits(@snakes, 0.25)
+  }
+
   if @is_at_rest() { return }
   @propose_moves()
   @commit_moves()
@@ -80,15 +111,15 @@ pub fn Yard.tick(edit self) {
 }
 
 fn Yard.propose_moves(edit self) {
-  claim same_bodies(old @snakes, @snakes)
+  claim at_most_woken(old @snakes, @snakes)
 
   @tangle.refresh(edit @snakes)
   for _ in 0..steps_per_tick { @step() }
 }
 
 fn Yard.commit_moves(edit self) {
-  claim @snakes.size == old @snakes.size
-  claim every i, snake in @snakes { is_safe_move((old @snakes)[i].body, snake.body) }
+  claim moved_safely(old @snakes, @snakes)
+  claim every i, snake in old @snakes { @snakes[i].state == snake.state }
 
   for edit snake in @snakes {
     if snake.is_awake() { snake.commit() }
@@ -105,7 +136,7 @@ fn Yard.count_tick(edit self) {
 }
 
 fn Yard.step(edit self) {
-  claim same_bodies(old @snakes, @snakes)
+  claim at_most_woken(old @snakes, @snakes)
 
   drag = @drag()
   for edit snake in @snakes {
@@ -141,10 +172,13 @@ fn Yard.drag(self) -> F64 {
 
 // A tangle that still trembles after twelve seconds is judged ever more kindly, so a toss always
 // ends.
-fn Yard.allowed_movement(self) -> F64 { stillness * max(@seconds_since_toss() - 12.0, 0.0).exp2() }
+fn Yard.allowed_movement(self) -> F64 {
+  if @ticks_since_toss <= strict_ticks { return stillness }
+  stillness * (F64(@ticks_since_toss - strict_ticks) * tick_seconds).exp2()
+}
 
 fn Yard.start_watching(edit self) {
-  claim same_bodies(old @snakes, @snakes)
+  claim at_most_woken(old @snakes, @snakes)
 
   @last_seen = Snapshot.of(@snakes)
   lifts = Lifts.zero(@branches.size, @snakes.size)
@@ -152,7 +186,7 @@ fn Yard.start_watching(edit self) {
 }
 
 fn Yard.come_to_rest(edit self) {
-  claim same_bodies(old @snakes, @snakes)
+  claim same_bodies(old @snakes, @snakes) and @is_at_rest()
 
   holders = @holders()
   resting = List.filled_by(@snakes.size, i => Resting {
