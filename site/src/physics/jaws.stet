@@ -39,8 +39,18 @@ pub fn hold_on(edit snakes: [Snake]) {
 
 // A fallen snake is out of play, so it lets go, and nothing can go on holding it.
 pub fn drop_the_fallen(edit snakes: [Snake]) {
+  claim bites_are_in_play(snakes)
+
   for i in 0..snakes.size {
     prey = snakes[i].bite else continue
     if snakes[i].state == :fallen or snakes[prey.snake].state == :fallen { snakes[i].bite = none }
+  }
+}
+
+pub spec fn bites_are_in_play(snakes: [Snake]) -> Bool {
+  every snake in snakes {
+    if snake.bite is some(prey) {
+      snake.state != :fallen and prey.snake < snakes.size and snakes[prey.snake].state != :fallen
+    }
   }
 }

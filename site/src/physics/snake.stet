@@ -88,7 +88,9 @@ pub spec fn moved_safely(before: [Snake], after: [Snake]) -> Bool {
 pub spec fn one_was_thrown(before: [Snake], after: [Snake]) -> Bool {
   after.size == before.size + 1
     and identical(after[before.size].body.beads, held_pose)
-    and every i, snake in before { identical(after[i].body, snake.body) }
+    and every i, snake in before {
+      identical(after[i].body, snake.body) and after[i].state == snake.state
+    }
 }
 
 pub fn position(snakes: [Snake], id: BeadId) -> Point { snakes[id.snake].rope.beads[id.bead].at }

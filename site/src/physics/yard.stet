@@ -50,6 +50,13 @@ pub type Yard {
       follows_its_holder(score, @scores) and is_earned(score, @snakes[i].body.beads, @branches)
     }
   }
+  // A fallen snake lies low and scores nothing, and no toss starts with jaws joining it to another.
+  claim every i, snake in @snakes {
+    if snake.state == :fallen {
+      snake.is_low() and i < @scores.size and @scores[i].points() == 0
+    }
+  }
+  claim if @snakes.all(snake => not snake.is_awake()) { jaws.bites_are_in_play(@snakes) }
 
 spec fn follows_its_holder(score: Score, scores: [Score]) -> Bool {
   match score.holder {
@@ -92,6 +99,13 @@ pub fn Yard.tick(edit self) {
   // Whatever the physics does, each snake makes one move of the kind that's proved to be safe.
   claim moved_safely(old @snakes, @snakes) and identical(@branches, old @branches)
 
+  // A snake that has fallen never moves, or comes back into play.
+  claim every i, snake in old @snakes {
+    if snake.state == :fallen {
+      @snakes[i].state == :fallen and identical(@snakes[i].body, snake.body)
+    }
+  }
+
   // Scores change only as a toss ends. In its first twelve seconds, that takes real stillness.
   claim if old @is_at_rest() or not @is_at_rest() { identical(@scores, old @scores) }
   claim if not old @is_at_rest() and @is_at_rest() and @ticks_since_toss <= 12 * ticks_per_second {
@@ -111,6 +125,7 @@ pub fn Yard.tick(edit self) {
 }
 
 fn Yard.propose_moves(edit self) {
+  proved require not @is_at_rest()
   claim at_most_woken(old @snakes, @snakes)
 
   @tangle.refresh(edit @snakes)
@@ -119,7 +134,9 @@ fn Yard.propose_moves(edit self) {
 
 fn Yard.commit_moves(edit self) {
   claim moved_safely(old @snakes, @snakes)
-  claim every i, snake in old @snakes { @snakes[i].state == snake.state }
+  claim every i, snake in old @snakes {
+    @snakes[i].state == snake.state and (snake.is_awake() or identical(@snakes[i].body, snake.body))
+  }
 
   for edit snake in @snakes {
     if snake.is_awake() { snake.commit() }
@@ -136,6 +153,7 @@ fn Yard.count_tick(edit self) {
 }
 
 fn Yard.step(edit self) {
+  proved require not @is_at_rest()
   claim at_most_woken(old @snakes, @snakes)
 
   drag = @drag()
@@ -187,6 +205,9 @@ fn Yard.start_watching(edit self) {
 
 fn Yard.come_to_rest(edit self) {
   claim same_bodies(old @snakes, @snakes) and @is_at_rest()
+  claim every i, snake in old @snakes {
+    if snake.state == :fallen { @snakes[i].state == :fallen }
+  }
 
   holders = @holders()
   resting = List.filled_by(@snakes.size, i => Resting {
@@ -195,6 +216,10 @@ fn Yard.come_to_rest(edit self) {
   })
 
   @scores = scoring.scores(resting, @branches)
+  prove every i, snake in @snakes {
+    if snake.state == :fallen { @scores[i].branch is none and snake.is_low() }
+  }
+
   for i, edit snake in @snakes {
     snake.state = if @scores[i].branch is none and snake.is_low() { :fallen } else { :asleep }
   }
@@ -205,6 +230,11 @@ fn Yard.come_to_rest(edit self) {
 // A snake that slept through the toss is held as it was before. A fallen one is the lawn's, since
 // whatever it fell on can be dragged away without waking it.
 fn Yard.holders(self) -> List<Holder> {
+  claim result.size == @snakes.size
+  claim every i, snake in @snakes {
+    if snake.state == :fallen { result[i] == :lawn }
+  }
+
   var holders = List.filled_by(@snakes.size, i => if @snakes[i].state == :asleep {
     @scores[i].holder
   } else {
