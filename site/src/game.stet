@@ -1,7 +1,7 @@
 // A whole game: three rounds, each on a perch of its own.
 import ./physics/aim { Aim }
 import ./physics/snake { moved_safely, one_was_thrown }
-import ./physics/yard { Yard }
+import ./physics/yard { Yard, ticks_per_second }
 import ./rules/perch { Perch }
 import ./rules/scorecard { Scorecard, Side, Tally, tosses_per_round }
 
@@ -18,6 +18,9 @@ pub type Game {
 }
   // The snakes meet the branches of the perch that's shown.
   claim identical(@yard.branches, @perch.branches())
+  // The players wait only while a snake is moving, and no toss takes more than 24 seconds.
+  claim (@phase == :moving) == not @yard.is_at_rest()
+  claim if @phase == :moving { 0 <= @yard.ticks_since_toss < 24 * ticks_per_second }
 
 pub fn Game.new(is_solo: Bool) -> Game { Game { card: Scorecard(is_solo) } }
 
@@ -46,7 +49,9 @@ pub fn Game.toss(edit self, aim: Aim) {
 }
 
 pub fn Game.tick(edit self) {
+  claim terminates
   claim if old @phase != :moving { identical(self, old self) }
+  claim if old @phase == :moving { @yard.ticks_since_toss == old @yard.ticks_since_toss + 1 }
   claim moved_safely(old @yard.snakes, @yard.snakes) and @perch == old @perch
 
   // No score is safe until the round ends, which is when the last snake and all the rest are still.

@@ -30,6 +30,8 @@ pub fn Tangle.refresh(edit self, edit snakes: [Snake]) {
   if @paired_at.still_fits(snakes, pairing_margin / 4.0) { return }
   @paired_at = Snapshot.of(snakes)
   loop {
+    decreases snakes.count(snake => not snake.is_awake())
+
     @pairs = near_pairs(snakes)
     sleeper = @pairs.first_where(
       pair => not snakes[pair.first.snake].is_awake() or not snakes[pair.second.snake].is_awake()

@@ -31,6 +31,9 @@ const stillness = 0.25
 const ticks_per_watch = 120
 const strict_ticks = 12 * ticks_per_second
 
+// By now `allowed_movement` is more than a Body can go in one watch, so any snake passes for still.
+const most_ticks = 24 * ticks_per_second
+
 pub type Yard {
   pub readonly branches: List<Branch>,
   pub readonly snakes: List<Snake> = [],
@@ -39,7 +42,7 @@ pub type Yard {
   pub readonly scores: List<Score> = [],
   tangle: Tangle = Tangle(),
   last_seen: Snapshot = Snapshot.of([]),
-  ticks_since_toss: Int = 0,
+  pub readonly ticks_since_toss: Int = 0,
   ticks_since_landing: Int? = none,
 }
   // The branches that a snake is kept out of are the yard's own.
@@ -96,6 +99,11 @@ pub fn Yard.toss(edit self, aim: Aim) {
 
 // Moves everything on by `tick_seconds`.
 pub fn Yard.tick(edit self) {
+  // A toss always ends.
+  claim terminates
+  claim old @is_at_rest() or @ticks_since_toss == old @ticks_since_toss + 1
+  claim if @ticks_since_toss == most_ticks { @is_at_rest() }
+
   // Whatever the physics does, each snake makes one move of the kind that's proved to be safe.
   claim moved_safely(old @snakes, @snakes) and identical(@branches, old @branches)
 
@@ -117,7 +125,7 @@ pub fn Yard.tick(edit self) {
   @commit_moves()
   @count_tick()
   if @ticks_since_toss % ticks_per_watch != 0 { return }
-  if @last_seen.still_fits(@snakes, @allowed_movement()) {
+  if @ticks_since_toss == most_ticks or @last_seen.still_fits(@snakes, @allowed_movement()) {
     @come_to_rest()
   } else {
     @start_watching()
