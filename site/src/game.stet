@@ -21,6 +21,19 @@ pub type Game {
   // The players wait only while a snake is moving, and no toss takes more than 24 seconds.
   claim (@phase == :moving) == not @yard.is_at_rest()
   claim if @phase == :moving { 0 <= @yard.ticks_since_toss < 24 * ticks_per_second }
+  // A round is six snakes, and each one's points go to the side that threw it.
+  claim @throwers.size == @yard.snakes.size
+  claim match @phase {
+    :aiming => @throwers.size < 6
+    :moving => @throwers.size <= 6
+    :round_over | :game_over => @throwers.size == 6
+  }
+  claim if @phase is :aiming | :moving {
+    every toss, side in @throwers { side == @card.thrower(toss) }
+  }
+  // A game is three rounds, one at each perch in turn.
+  claim @card.rounds.size == Int(@perch) + if @phase is :aiming | :moving { 0 } else { 1 }
+  claim (@phase == :game_over) == (@card.rounds.size == 3)
 
 pub fn Game.new(is_solo: Bool) -> Game { Game { card: Scorecard(is_solo) } }
 

@@ -47,6 +47,7 @@ pub fn Scorecard.thrower(self, toss: Size) -> Side {
 
 pub proof fn sides_take_turns(card: Scorecard, toss: Size) {
   require not card.is_solo, toss + 1 < tosses_per_round
+  claim card.thrower(0) == card.starter
   claim card.thrower(toss) != card.thrower(toss + 1)
 }
 
@@ -74,6 +75,13 @@ pub fn Scorecard.bank(edit self, scores: [Score]) {
   require not @is_complete(), scores.size == tosses_per_round
   claim @rounds == old @rounds + [old @tally(scores)]
   claim @is_solo == old @is_solo
+  claim every side: Side {
+    @banked().of(side) == (old @banked()).of(side) + (old @tally(scores)).of(side)
+  }
+
+  // The side that's behind always gets the last toss.
+  claim @banked().of(@starter) >= @banked().of(@starter.other())
+  claim if @banked().gold == @banked().berry { @starter != old @starter }
 
   @rounds.push(@tally(scores))
   @starter = @banked().leader() else @starter.other()
