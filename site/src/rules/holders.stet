@@ -21,16 +21,41 @@ pub fn Lifts.is_touching(self) -> Bool {
 // tangle, three snakes could each lift the next, so one that itself hangs from `own` is passed
 // over.
 pub fn Lifts.holder(self, own: Size, holders: [Holder]) -> Holder {
+  // Nothing lifts it more than its holder does. These say `not` so as to hold of a NaN too.
+  claim not (@lawn > @given_by(result))
+  claim every lift in @branches { not (lift > @given_by(result)) }
+  claim every i, lift in @snakes {
+    not (lift > @given_by(result)) or hangs_from(i, own, holders)
+  }
+
+  // A snake that the lawn bears as much as anything else does can't score.
+  claim result == :lawn or @given_by(result) > @lawn
+
   var holder = Holder.lawn, most = @lawn
   for i, lift in @branches {
+    invariant identical(most, @given_by(holder)) and (holder == :lawn or most > @lawn)
+    invariant every seen in 0..i { not (@branches[seen] > most) }
+
     if lift > most { (holder, most) = (:branch(i), lift) }
   }
 
   for i, lift in @snakes {
+    invariant identical(most, @given_by(holder)) and (holder == :lawn or most > @lawn)
+    invariant every other in @branches { not (other > most) }
+    invariant every seen in 0..i { not (@snakes[seen] > most) or hangs_from(seen, own, holders) }
+
     if lift > most and not hangs_from(i, own, holders) { (holder, most) = (:snake(i), lift) }
   }
 
   holder
+}
+
+spec fn Lifts.given_by(self, holder: Holder) -> F64 {
+  match holder {
+    :lawn => @lawn
+    :branch(i) => @branches.get(i) else 0.0
+    :snake(i) => @snakes.get(i) else 0.0
+  }
 }
 
 fn hangs_from(lower: Size, upper: Size, holders: [Holder]) -> Bool {

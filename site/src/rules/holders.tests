@@ -19,3 +19,9 @@ test "a ring of snakes is broken at the branch" {
   holders: List<Holder> = [:snake(1), :snake(2), :lawn]
   expect lifts(0.0, [3.0], [4.0, -6.0, 0.0]).holder(2, holders) == :branch(0)
 }
+
+test "a tie goes to the lawn, then to the earlier branch, and only then to a snake" {
+  expect lifts(0.5, [0.5, 0.5], [0.0, 0.5, 0.0]).holder(0, unknown) == :lawn
+  expect lifts(0.0, [0.5, 0.5], [0.0, 0.5, 0.0]).holder(0, unknown) == :branch(0)
+  expect Lifts.zero(2, 3).holder(0, unknown) == :lawn
+}
