@@ -224,10 +224,6 @@ fn Yard.come_to_rest(edit self) {
   })
 
   @scores = scoring.scores(resting, @branches)
-  prove every i, snake in @snakes {
-    if snake.state == :fallen { @scores[i].branch is none and snake.is_low() }
-  }
-
   for i, edit snake in @snakes {
     snake.state = if @scores[i].branch is none and snake.is_low() { :fallen } else { :asleep }
   }

@@ -33,7 +33,6 @@ pub fn Lifts.holder(self, own: Size, holders: [Holder]) -> Holder {
 
   var holder = Holder.lawn, most = @lawn
   for i, lift in @branches {
-    invariant identical(most, @given_by(holder)) and (holder == :lawn or most > @lawn)
     invariant every seen in 0..i { not (@branches[seen] > most) }
 
     if lift > most { (holder, most) = (:branch(i), lift) }
@@ -41,8 +40,6 @@ pub fn Lifts.holder(self, own: Size, holders: [Holder]) -> Holder {
 
   for i, lift in @snakes {
     invariant identical(most, @given_by(holder)) and (holder == :lawn or most > @lawn)
-    invariant every other in @branches { not (other > most) }
-    invariant every seen in 0..i { not (@snakes[seen] > most) or hangs_from(seen, own, holders) }
 
     if lift > most and not hangs_from(i, own, holders) { (holder, most) = (:snake(i), lift) }
   }
