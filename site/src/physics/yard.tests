@@ -2,7 +2,7 @@ import ../rules/body { link_count }
 import ../rules/perch { Perch }
 import ../rules/plane { Point, distance, point }
 import ./aim { Degrees, Power, Tumble }
-import ./rope { center_of_mass }
+import ./rope { center_of_mass, gravity }
 
 fn toss(degrees: Degrees, power: Power, tumble: Tumble) -> Aim { Aim { degrees, power, tumble } }
 
@@ -100,7 +100,7 @@ test "a later snake lands where a fallen one lies, as if it weren't there" {
   expect yard.snakes[0].body == alone and yard.snakes[1].body == alone
 }
 
-// In both, a snake falls with its jaws on one that's still in play, or the other way about.
+// In both, a snake falls with its jaws on one that's still in play.
 test "no jaws join a fallen snake to another" {
   yard = each(after(:willow, [toss(43, 43, 2); 5]), after(:oak, half_hung))
   expect yard.snakes.any(snake => snake.state == :fallen)
@@ -179,10 +179,23 @@ test "snakes that have been scored would stay put, and score the same, if the ph
 }
 
 test "a tangle that still trembles after twelve seconds is soon taken to be at rest" {
-  var yard = after(:apple, [toss(61, 55, -16)])
-  yard.toss(toss(67, 53, -8))
-  while not yard.is_at_rest() and yard.seconds_since_toss() < 16.0 { yard.tick() }
-  expect yard.is_at_rest() and yard.seconds_since_toss() > 12.0
+  expect after(:apple, [toss(61, 55, -16), toss(67, 53, -8)]).seconds_since_toss() == 14.5
+}
+
+test "after twelve seconds, the creep that passes for rest doubles each second" {
+  (speed, seconds) = each((1.1, 12.25), (3.6, 14.0), (30.0, 17.0))
+  var yard = Yard([])
+  yard.toss(toss(80, 0, 0))
+  while not yard.is_at_rest() {
+    // The upward part makes up for one tick's fall.
+    for edit bead in yard.snakes[0].rope.beads {
+      bead.velocity = point(speed, 2.5 * gravity * step_seconds)
+    }
+
+    yard.tick()
+  }
+
+  expect yard.seconds_since_toss() == seconds
 }
 
 test "a toss ends within 24 seconds, even if its snake is kept flying to and fro" {
