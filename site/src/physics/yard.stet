@@ -53,6 +53,12 @@ pub type Yard {
       follows_its_holder(score, @scores) and is_earned(score, @snakes[i].body.beads, @branches)
     }
   }
+  // Snakes can't score by holding each other up.
+  claim every score in @scores {
+    if score.branch is some(branch) {
+      any other in @scores { other.holder == :branch(branch) }
+    }
+  }
   // A fallen snake lies low and scores nothing, and no toss starts with jaws joining it to another.
   claim every i, snake in @snakes {
     if snake.state == :fallen {
