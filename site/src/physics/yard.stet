@@ -1,5 +1,6 @@
 // One round's snakes on one perch. The yard runs the physics from a toss until everything is still,
 // and then scores every snake afresh.
+import ../rules/body { staying_put_is_safe }
 import ../rules/coils { complete_coils }
 import ../rules/holders { Lifts }
 import ../rules/perch { Branch }
@@ -153,6 +154,7 @@ fn Yard.commit_moves(edit self) {
   }
 
   for edit snake in @snakes {
+    proof staying_put_is_safe(snake.body)  // This is for the snakes that aren't awake.
     if snake.is_awake() { snake.commit() }
   }
 }

@@ -47,6 +47,13 @@ pub spec fn is_safe_move(before: Body, after: Body) -> Bool {
   identical(before.branches, after.branches) and is_short_move(before.beads, after.beads)
 }
 
+pub proof fn staying_put_is_safe(body: Body) {
+  claim is_safe_move(body, body)
+
+  // A bead in the garden is finite, and so is no distance from itself.
+  prove every bead in body.beads { is_in_garden(bead) and squared_distance(bead, bead) <= 1.0 }
+}
+
 pub fn is_sound(beads: [Point], branches: [Branch]) -> Bool {
   is_unstretched(beads)
     and beads.all(bead => is_in_garden(bead))
