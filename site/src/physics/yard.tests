@@ -134,6 +134,16 @@ test "a fallen snake doesn't score when the one that it fell on is lifted off th
   expect yard.snakes[4].state == :fallen and points(yard) == [5, 2, 1, 0, 0, 0]
 }
 
+// Five snakes make a chain from the lowest branch, and the last lies on the part that trails.
+test "a snake that lies flat on the lawn scores nothing, even on top of one that scores" {
+  yard = after(:apple, [
+    toss(42, 49, 6), toss(42, 49, 9), toss(42, 51, 12), toss(42, 56, 11), toss(42, 52, 10),
+    toss(42, 56, 10),
+  ])
+  expect yard.snakes[5].body.beads.all(bead => bead.y < 45.0)
+  expect yard.scores[5].points() == 0 and yard.snakes[5].state == :fallen
+}
+
 fn furthest_move(from: [Snake], to: [Snake]) -> F64 {
   var furthest = 0.0
   for i, snake in from {
