@@ -60,6 +60,12 @@ pub type Yard {
       any other in @scores { other.holder == :branch(branch) }
     }
   }
+  // On the lawn a snake is worth nothing, whatever it's touching there.
+  claim if @snakes.all(snake => not snake.is_awake()) {
+    every i, snake in @snakes {
+      if snake.body.beads.all(bead => bead.y < 45.0) { @scores[i].points() == 0 }
+    }
+  }
   // A fallen snake lies low and scores nothing, and no toss starts with jaws joining it to another.
   claim every i, snake in @snakes {
     if snake.state == :fallen {
