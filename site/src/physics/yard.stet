@@ -238,29 +238,29 @@ fn Yard.come_to_rest(edit self) {
   })
 
   @scores = scoring.scores(resting, @branches)
-  for i, edit snake in @snakes {
-    snake.state = if @scores[i].branch is none and snake.is_low() { :fallen } else { :asleep }
+  for edit snake in @snakes {
+    snake.state = if snake.is_low() { :fallen } else { :asleep }
   }
 
   jaws.drop_the_fallen(edit @snakes)
 }
 
-// A snake that slept through the toss is held as it was before. A fallen one is the lawn's, since
-// whatever it fell on can be dragged away without waking it.
+// A snake that lies flat on the lawn is the lawn's, even if there's another under it. One that
+// slept through the toss is held as it was before.
 fn Yard.holders(self) -> List<Holder> {
   claim result.size == @snakes.size
   claim every i, snake in @snakes {
-    if snake.state == :fallen { result[i] == :lawn }
+    if snake.is_low() { result[i] == :lawn }
   }
 
-  var holders = List.filled_by(@snakes.size, i => if @snakes[i].state == :asleep {
-    @scores[i].holder
-  } else {
+  var holders = List.filled_by(@snakes.size, i => if @snakes[i].is_awake() or @snakes[i].is_low() {
     Holder.lawn
+  } else {
+    @scores[i].holder
   })
 
   for i, snake in @snakes {
-    if snake.is_awake() { holders[i] = snake.lifts.holder(i, holders) }
+    if snake.is_awake() and not snake.is_low() { holders[i] = snake.lifts.holder(i, holders) }
   }
 
   holders

@@ -128,7 +128,7 @@ const half_hung: List<Aim> = [
 
 test "a fallen snake doesn't score when the one that it fell on is lifted off the lawn" {
   var yard = after(:oak, half_hung)
-  expect yard.snakes[4].state == :fallen and yard.scores[4].holder == :snake(2)
+  expect yard.snakes[4].state == :fallen and yard.snakes[4].lifts.holder(4, []) == :snake(2)
   expect points(yard) == [5, 2, 0, 0, 0]
   play(edit yard, toss(17, 17, 4))
   expect yard.snakes[4].state == :fallen and points(yard) == [5, 2, 1, 0, 0, 0]
