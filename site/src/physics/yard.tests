@@ -134,6 +134,18 @@ test "a fallen snake doesn't score when the one that it fell on is lifted off th
   expect yard.snakes[4].state == :fallen and points(yard) == [5, 2, 1, 0, 0, 0]
 }
 
+// The first hangs from the second by its jaws, and the third falls on the end that it trails.
+test "the weight of a fallen snake doesn't take away the points of one that hangs" {
+  yard = after(:apple, [toss(42, 51, 9), toss(42, 61, 8), toss(42, 50, 6)])
+  expect yard.snakes[0].bite?.snake == 1 and yard.snakes[2].state == :fallen
+  expect points(yard) == [2, 2, 0]
+}
+
+test "a snake that lands on one as it falls isn't left in the air above the lawn" {
+  yard = after(:willow, [toss(49, 37, -18), toss(52, 66, 19)])
+  expect yard.snakes.all(snake => snake.state == :fallen)
+}
+
 // Five snakes make a chain from the lowest branch, and the last lies on the part that trails.
 test "a snake that lies flat on the lawn scores nothing, even on top of one that scores" {
   yard = after(:apple, [
