@@ -1,11 +1,11 @@
 // Plays many rounds at random, and judges each toss by where the snakes lie, as someone on the lawn
 // would. It doesn't use the lifts or the angles that the yard scores by.
 import random { Rng }
-import ../rules/body { link_count }
+import ../rules/body { link_count, link_length }
 import ../rules/perch { Perch }
 import ../rules/plane { Point, distance }
 import ./aim { Aim }
-import ./yard { Yard }
+import ./yard { Yard, after_waking, furthest_move, points }
 
 // A third of these go anywhere, and the rest go toward the tree, where they tangle.
 fn random_aim(edit rng: Rng) -> Aim {
@@ -56,6 +56,13 @@ fn expect_fair_scores(yard: Yard) {
   }
 }
 
+// A later snake that only comes near should neither move one that has been scored, nor change that.
+fn expect_true_rest(yard: Yard) {
+  later = after_waking(yard)
+  expect points(later) == points(yard)
+  expect furthest_move(yard.snakes, later.snakes) < link_length
+}
+
 test "of 600 tosses at each perch, all are scored fairly, and one at most has a move refused" {
   set_time_limit(300s)
   perch = each(Perch.all)
@@ -66,6 +73,7 @@ test "of 600 tosses at each perch, all are scored fairly, and one at most has a 
       yard.toss(random_aim(edit rng))
       while not yard.is_at_rest() { yard.tick() }
       expect_fair_scores(yard)
+      expect_true_rest(yard)
       if yard.seconds_since_toss() > 12.0 { long_tosses += 1 }
     }
 

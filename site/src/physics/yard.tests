@@ -17,7 +17,7 @@ fn after(perch: Perch, aims: [Aim]) -> Yard {
   yard
 }
 
-fn points(yard: Yard) -> List<Int> { yard.scores.map(score => score.points()) }
+pub fn points(yard: Yard) -> List<Int> { yard.scores.map(score => score.points()) }
 
 // Counts coils another way: with n coils and both ends hanging, a snake crosses over n + 1 times.
 fn crossings_over(beads: [Point], center: Point) -> Int {
@@ -156,7 +156,7 @@ test "a snake that lies flat on the lawn scores nothing, even on top of one that
   expect yard.scores[5].points() == 0 and yard.snakes[5].state == :fallen
 }
 
-fn furthest_move(from: [Snake], to: [Snake]) -> F64 {
+pub fn furthest_move(from: [Snake], to: [Snake]) -> F64 {
   var furthest = 0.0
   for i, snake in from {
     for bead, at in snake.body.beads {
@@ -187,15 +187,25 @@ test "snakes are scored only once they've stopped moving" {
   }
 }
 
+// Wakes every snake that's in play, as a near miss would, and lets them come to rest again.
+pub fn after_waking(take yard: Yard) -> Yard {
+  var later = yard
+  for edit snake in later.snakes {
+    if snake.state == :asleep { snake.state = :awake }
+  }
+
+  later.tangle = Tangle()
+  later.ticks_since_toss = 0
+  later.start_watching()
+  while not later.is_at_rest() { later.tick() }
+  later
+}
+
 test "snakes that have been scored would stay put, and score the same, if the physics ran on" {
   yard = after(:apple, each(swingers))
   var later = copy yard
   for _ in 0..8 {
-    for edit snake in later.snakes {
-      if snake.state == :asleep { snake.state = :awake }
-    }
-
-    while not later.is_at_rest() { later.tick() }
+    later = after_waking(later)
     expect furthest_move(yard.snakes, later.snakes) < 1.0 and points(later) == points(yard)
   }
 }
