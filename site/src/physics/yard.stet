@@ -60,18 +60,15 @@ pub type Yard {
       any other in @scores { other.holder == :branch(branch) }
     }
   }
-  // On the lawn a snake is worth nothing, whatever it's touching there.
+  // The snakes on the lawn are just those that have fallen, and they're worth nothing.
   claim if @snakes.all(snake => not snake.is_awake()) {
     every i, snake in @snakes {
-      if snake.body.beads.all(bead => bead.y < 45.0) { @scores[i].points() == 0 }
+      (snake.state == :fallen) == snake.body.beads.all(bead => bead.y < 45.0)
+        and (snake.state != :fallen or @scores[i].points() == 0)
     }
   }
-  // A fallen snake lies low and scores nothing, and no toss starts with jaws joining it to another.
-  claim every i, snake in @snakes {
-    if snake.state == :fallen {
-      snake.is_low() and i < @scores.size and @scores[i].points() == 0
-    }
-  }
+  claim every snake in @snakes { snake.state != :fallen or snake.is_low() }
+  // No toss starts with jaws joining a fallen snake to another.
   claim if @snakes.all(snake => not snake.is_awake()) { jaws.bites_are_in_play(@snakes) }
 
 spec fn follows_its_holder(score: Score, scores: [Score]) -> Bool {
@@ -138,10 +135,15 @@ pub fn Yard.tick(edit self) {
   @commit_moves()
   @count_tick()
   if @ticks_since_toss % ticks_per_watch != 0 { return }
-  if @ticks_since_toss == most_ticks or @last_seen.still_fits(@snakes, @allowed_movement()) {
+  if @ticks_since_toss == most_ticks {
     @come_to_rest()
-  } else {
+  } else if not @last_seen.still_fits(@snakes, @allowed_movement()) {
     @start_watching()
+  } else if @has_settling_to_do() {
+    @put_the_low_out_of_play()
+    @start_watching()
+  } else {
+    @come_to_rest()
   }
 }
 
@@ -223,6 +225,25 @@ fn Yard.start_watching(edit self) {
   @last_seen = Snapshot.of(@snakes)
   lifts = Lifts.zero(@branches.size, @snakes.size)
   for edit snake in @snakes { snake.lifts = lifts }
+}
+
+// Whether some snakes are falling out of play while others stay in it. Those may have been propped
+// up or weighed down by them, so they have to settle again before they're scored.
+fn Yard.has_settling_to_do(self) -> Bool {
+  @snakes.any(snake => snake.is_awake() and snake.is_low())
+    and @snakes.any(snake => snake.is_awake() and not snake.is_low())
+}
+
+fn Yard.put_the_low_out_of_play(edit self) {
+  proved require @has_settling_to_do()
+  claim same_bodies(old @snakes, @snakes) and not @is_at_rest()
+
+  for edit snake in @snakes {
+    if snake.is_low() { snake.state = :fallen }
+  }
+
+  jaws.drop_the_fallen(edit @snakes)
+  @tangle = Tangle()
 }
 
 fn Yard.come_to_rest(edit self) {

@@ -110,15 +110,14 @@ test "no jaws join a fallen snake to another" {
   }
 }
 
-test "snakes that lie on a heap of fallen ones score nothing, and sink through it if they wake" {
+test "a heap of snakes on the lawn sinks and falls to the last one, and no later toss moves it" {
   var yard = after(:willow, [toss(43, 43, 2); 5])
-  expect yard.snakes.map(snake => snake.state) == [:asleep, :asleep, :fallen, :fallen, :fallen]
-  expect points(yard) == [0; 5]
+  expect yard.snakes.all(snake => snake.state == :fallen) and points(yard) == [0; 5]
 
   heap = copy yard.snakes
   play(edit yard, toss(20, 30, 0))
   expect yard.snakes.all(snake => snake.state == :fallen) and points(yard) == [0; 6]
-  for i in 2..5 { expect yard.snakes[i].body == heap[i].body }
+  for i in 0..5 { expect yard.snakes[i].body == heap[i].body }
 }
 
 // The third snake trails from the second's jaws to the lawn, and the fifth falls on its low end.
@@ -126,10 +125,9 @@ const half_hung: List<Aim> = [
   toss(39, 63, -11), toss(53, 32, 5), toss(44, 14, 24), toss(29, 88, -23), toss(76, 38, 3),
 ]
 
-test "a fallen snake doesn't score when the one that it fell on is lifted off the lawn" {
+test "a fallen snake doesn't score when the one that it fell on does, then or later" {
   var yard = after(:oak, half_hung)
-  expect yard.snakes[4].state == :fallen and yard.snakes[4].lifts.holder(4, []) == :snake(2)
-  expect points(yard) == [5, 2, 0, 0, 0]
+  expect yard.snakes[4].state == :fallen and points(yard) == [5, 2, 1, 0, 0]
   play(edit yard, toss(17, 17, 4))
   expect yard.snakes[4].state == :fallen and points(yard) == [5, 2, 1, 0, 0, 0]
 }
