@@ -208,6 +208,12 @@ test "snakes that have been scored would stay put, and score the same, if the ph
   }
 }
 
+// At 2.75 seconds and at 3, its head is at the same point of its swing.
+test "a snake isn't scored in the middle of a swing" {
+  yard = after(:apple, [toss(60, 26, 4)])
+  expect furthest_move(yard.snakes, after_waking(yard).snakes) < 1.0
+}
+
 test "a tangle that still trembles after twelve seconds is soon taken to be at rest" {
   expect after(:apple, [toss(61, 55, -16), toss(67, 53, -8)]).seconds_since_toss() == 14.5
 }
