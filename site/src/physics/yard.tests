@@ -214,6 +214,32 @@ test "a snake isn't scored in the middle of a swing" {
   expect furthest_move(yard.snakes, after_waking(yard).snakes) < 1.0
 }
 
+type Beat = Int where 1 <= it <= 120
+
+test "a snake that rocks by a fifth of a link isn't at rest, whatever its rhythm" (
+  ticks_each_way: Beat,
+  head_start: Beat,
+) {
+  var yard = Yard([])
+  yard.toss(toss(80, 0, 0))
+  speed = 1.0 / (F64(ticks_each_way) * tick_seconds)
+  for tick in 0..ticks_per_second {
+    is_outward = (tick + head_start) / ticks_each_way % 2 == 0
+    tick_at(edit yard, if is_outward { speed } else { -speed })
+  }
+
+  expect not yard.is_at_rest()
+}
+
+// Has the first snake slide sideways for a tick. The upward part makes up for its fall.
+fn tick_at(edit yard: Yard, speed: F64) {
+  for edit bead in yard.snakes[0].rope.beads {
+    bead.velocity = point(speed, 2.5 * gravity * step_seconds)
+  }
+
+  yard.tick()
+}
+
 test "a tangle that still trembles after twelve seconds is soon taken to be at rest" {
   expect after(:apple, [toss(61, 55, -16), toss(67, 53, -8)]).seconds_since_toss() == 14.5
 }
@@ -222,15 +248,7 @@ test "after twelve seconds, the creep that passes for rest doubles each second" 
   (speed, seconds) = each((1.1, 12.25), (3.6, 14.0), (30.0, 17.0))
   var yard = Yard([])
   yard.toss(toss(80, 0, 0))
-  while not yard.is_at_rest() {
-    // The upward part makes up for one tick's fall.
-    for edit bead in yard.snakes[0].rope.beads {
-      bead.velocity = point(speed, 2.5 * gravity * step_seconds)
-    }
-
-    yard.tick()
-  }
-
+  while not yard.is_at_rest() { tick_at(edit yard, speed) }
   expect yard.seconds_since_toss() == seconds
 }
 
