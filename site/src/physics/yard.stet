@@ -27,7 +27,8 @@ const most_passes = 40
 // later passes let the rubber squash, so that neither snake has to stretch.
 const most_passes_between_snakes = 8
 
-// The snakes are at rest when no bead has gone further than this in a quarter of a second.
+// The snakes are at rest when no bead has strayed further than this for a whole watch, which is a
+// quarter of a second.
 const stillness = 0.25
 const ticks_per_watch = 120
 const strict_ticks = 12 * ticks_per_second
@@ -42,7 +43,11 @@ pub type Yard {
   // These are from when the snakes were last at rest, so one that's in the air has none yet.
   pub readonly scores: List<Score> = [],
   tangle: Tangle = Tangle(),
+
+  // Where the snakes were as this watch began, and whether any has strayed from there since. One
+  // that's swinging may be back again by the end.
   last_seen: Snapshot = Snapshot.of([]),
+  has_stirred: Bool = false,
   pub readonly ticks_since_toss: Int = 0,
   ticks_since_landing: Int? = none,
 }
@@ -124,20 +129,30 @@ pub fn Yard.tick(edit self) {
     }
   }
 
-  // Scores change only as a toss ends. In its first twelve seconds, that takes real stillness.
+  // Scores change only as a toss ends.
   claim if old @is_at_rest() or not @is_at_rest() { identical(@scores, old @scores) }
-  claim if not old @is_at_rest() and @is_at_rest() and @ticks_since_toss <= 12 * ticks_per_second {
-    (old @last_seen).still_fits(@snakes, 0.25)
+
+  // In its first twelve seconds, that takes stillness in every tick of a quarter of a second.
+  spec is_strict = not old @is_at_rest() and old @ticks_since_toss < 12 * ticks_per_second
+  claim if is_strict and @is_at_rest() {
+    not old @has_stirred and (old @last_seen).still_fits(@snakes, 0.25)
+  }
+
+  claim if is_strict and @ticks_since_toss % 120 != 0 {
+    not @is_at_rest()
+      and identical(@last_seen, old @last_seen)
+      and @has_stirred == (old @has_stirred or not @last_seen.still_fits(@snakes, 0.25))
   }
 
   if @is_at_rest() { return }
   @propose_moves()
   @commit_moves()
   @count_tick()
+  @has_stirred = @has_stirred or not @last_seen.still_fits(@snakes, @allowed_movement())
   if @ticks_since_toss % ticks_per_watch != 0 { return }
   if @ticks_since_toss == most_ticks {
     @come_to_rest()
-  } else if not @last_seen.still_fits(@snakes, @allowed_movement()) {
+  } else if @has_stirred {
     @start_watching()
   } else if @has_settling_to_do() {
     @put_the_low_out_of_play()
@@ -223,6 +238,7 @@ fn Yard.start_watching(edit self) {
   claim at_most_woken(old @snakes, @snakes)
 
   @last_seen = Snapshot.of(@snakes)
+  @has_stirred = false
   lifts = Lifts.zero(@branches.size, @snakes.size)
   for edit snake in @snakes { snake.lifts = lifts }
 }
