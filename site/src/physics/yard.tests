@@ -58,6 +58,13 @@ test "coils earn their bonus on every branch of every perch" {
   expect crossings_over(yard.snakes[0].body.beads, yard.branches[branch].center) == coils + 1
 }
 
+// The second is hooked over a branch by its neck, and the first holds its tail out to one side.
+test "a snake that's only draped has no coil, though its far end is pulled round below" {
+  yard = after(:oak, [toss(60, 65, 17), toss(53, 41, 13)])
+  expect crossings_over(yard.snakes[1].body.beads, yard.branches[2].center) == 1
+  expect yard.scores[1] == Score { holder: :branch(2), branch: 2, worth: 3, coils: 0 }
+}
+
 test "a snake that falls short lies on the lawn, and scores nothing" {
   yard = after(:apple, [toss(20, 0, 0)])
   expect yard.scores == [Score { holder: :lawn, branch: none, worth: 0, coils: 0 }]
