@@ -1,7 +1,11 @@
 // Counting how many times a snake goes round a branch.
 import math { tau }
 import ./perch { Branch }
-import ./plane { Point }
+import ./plane { Point, distance }
+
+// A coil has to come back this near to where it began, which leaves room for another snake's head
+// to be wound into it.
+const widest_gap = 20.0
 
 // How far round `center` the body has gone by each bead, in turns counterclockwise from the head.
 pub fn turns_along(beads: [Point], center: Point) -> List<F64> {
@@ -14,11 +18,22 @@ pub fn turns_along(beads: [Point], center: Point) -> List<F64> {
   turns
 }
 
-// The most that any stretch of the body winds round `center`, either way. A snake that's only
-// draped over a branch comes to just under 1, since its ends don't cross.
+// The most that any stretch of the body winds round `center`, either way, of those that end about
+// as far out as they begin. A snake that's only draped comes to under 1 unless its ends meet, even
+// if the long one is pulled round below the short one.
 pub fn winding(beads: [Point], center: Point) -> F64 {
   turns = turns_along(beads, center)
-  (turns.max() else 0.0) - (turns.min() else 0.0)
+  out = beads.map(bead => distance(bead, center))
+  var most = 0.0
+  for to in 0..beads.size {
+    for from in 0..to {
+      if (out[to] - out[from]).abs() <= widest_gap {
+        most = max(most, (turns[to] - turns[from]).abs())
+      }
+    }
+  }
+
+  most
 }
 
 // Part of a turn counts for nothing, and parts on two branches don't add up to one.
