@@ -59,3 +59,20 @@ test "no link is drawn over 3% too long, as snakes coil, bite and lie on each ot
   seen = poses_seen(yard.snakes, yard.branches)
   expect distance(seen[2][head], seen[prey.snake][prey.bead]) < 9.0
 }
+
+test "two snakes that have bitten each other are both seen to hold on" {
+  var yard = Yard(Perch.apple.branches())
+  for aim in [
+    Aim { degrees: 42, power: 60, tumble: 6 },
+    Aim { degrees: 42, power: 56, tumble: 4 },
+  ] {
+    yard.toss(aim)
+    while not yard.is_at_rest() { yard.tick() }
+  }
+
+  seen = poses_seen(yard.snakes, yard.branches)
+  for i, snake in yard.snakes {
+    prey = snake.bite else panic("each should have bitten the other")
+    expect distance(seen[i][head], seen[prey.snake][prey.bead]) < 10.0
+  }
+}
