@@ -24,10 +24,17 @@ test "depths that would stretch a snake's picture leave it flat" {
   expect pose_seen(body, along) == held_pose
 }
 
-fn expect_a_true_picture(yard: Yard) {
+pub fn expect_a_true_picture(yard: Yard) {
   all = depths(yard.snakes, yard.branches)
-  for i, pose in poses_seen(yard.snakes, yard.branches) {
+  seen = poses_seen(yard.snakes, yard.branches)
+  for i, pose in seen {
     for link in 0..40 { expect distance(pose[link], pose[link + 1]) <= 5.15 }
+
+    // Jaws are drawn as near to what they hold as they really are.
+    if yard.snakes[i].bite is some(prey) {
+      gap = distance(yard.snakes[i].body.beads[head], yard.snakes[prey.snake].body.beads[prey.bead])
+      expect distance(pose[head], seen[prey.snake][prey.bead]).is_near(gap, 0.001)
+    }
 
     // It hasn't been drawn flat, and no coil is beyond the end of its rung.
     for bead, at in yard.snakes[i].body.beads {

@@ -1,6 +1,7 @@
 // Plays many rounds at random, and judges each toss by where the snakes lie, as someone on the lawn
 // would. It doesn't use the lifts or the angles that the yard scores by.
 import random { Rng }
+import ../art/depth { expect_a_true_picture }
 import ../rules/body { link_count, link_length }
 import ../rules/perch { Perch }
 import ../rules/plane { Point, distance }
@@ -74,6 +75,7 @@ test "of 600 tosses at each perch, all are scored fairly, and one at most has a 
       while not yard.is_at_rest() { yard.tick() }
       expect_fair_scores(yard)
       expect_true_rest(yard)
+      expect_a_true_picture(yard)
       if yard.seconds_since_toss() > 12.0 { long_tosses += 1 }
     }
 
