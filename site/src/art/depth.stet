@@ -48,7 +48,30 @@ fn depths(snakes: [Snake], branches: [Branch]) -> List<List<F64>> {
     all[i] = without_stretching(snake.body.beads, all[i])
   }
 
+  // Its prey may have leaned away since, as when two have bitten each other. Closing one bite can
+  // open the next, but beads only ever go back, so a pass for each snake closes them all.
+  for _ in snakes {
+    for i, snake in snakes {
+      prey = snake.bite else continue
+      depth = min(all[i][head], all[prey.snake][prey.bead])
+      draw_back(edit all[i], snake.body.beads, head, depth)
+      draw_back(edit all[prey.snake], snakes[prey.snake].body.beads, prey.bead, depth)
+    }
+  }
+
   all
+}
+
+// Takes one bead back to `depth`, and the others only as far as their links drag them.
+fn draw_back(edit along: [F64], beads: [Point], bead: Size, depth: F64) {
+  along[bead] = depth
+  for i in bead + 1..beads.size {
+    along[i] = along[i - 1] + slope_that_fits(beads[i] - beads[i - 1], along[i] - along[i - 1])
+  }
+
+  for i in reverse 0..bead {
+    along[i] = along[i + 1] + slope_that_fits(beads[i] - beads[i + 1], along[i] - along[i + 1])
+  }
 }
 
 fn depths_of(beads: [Point], branches: [Branch]) -> List<F64> {
