@@ -38,6 +38,16 @@ test "Space tosses only one snake, whether it's pressed twice or held down" {
   expect can_toss(tab) and tab.count(css(".thrown")) == 1
 }
 
+test "Space that's held through a round's last toss doesn't dismiss the summary" {
+  tab = open_game()
+  miss(tab, 5)
+  tab.key_down("space")
+  expect becomes_true(20s, () => tab.is_visible("Next round"))
+  tab.key_repeat("space")
+  tab.key_up("space")
+  expect tab.is_visible("Round 1 is banked")
+}
+
 test "Escape calls off a drag" {
   tab = open_game()
   tab.point_at(css("canvas"), 500.0, 300.0)
