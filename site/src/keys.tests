@@ -38,14 +38,20 @@ test "Space tosses only one snake, whether it's pressed twice or held down" {
   expect can_toss(tab) and tab.count(css(".thrown")) == 1
 }
 
-test "Space that's held through a round's last toss doesn't dismiss the summary" {
+test "a key that's held through a round's last toss leaves the result up, until it's pressed again" {
+  set_time_limit(180s)
+  key = each("space", "enter")
   tab = open_game()
-  miss(tab, 5)
-  tab.key_down("space")
-  expect becomes_true(20s, () => tab.is_visible("Next round"))
-  tab.key_repeat("space")
-  tab.key_up("space")
-  expect tab.is_visible("Round 1 is banked")
+  for button in ["Next round", "Next round", "Play again"] {
+    miss(tab, 5)
+    tab.key_down(key)
+    expect becomes_true(20s, () => tab.is_visible(button))
+    tab.key_repeat(key)
+    tab.key_up(key)
+    expect tab.is_visible(button)
+    tab.press(key)
+    expect not tab.is_visible(button) and can_toss(tab)
+  }
 }
 
 test "Escape calls off a drag" {
