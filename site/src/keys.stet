@@ -38,5 +38,9 @@ pub fn keep_arrows(event: KeyEvent) {
 }
 
 pub fn keep_space(event: KeyEvent) {
-  if event.key == " " { event.stop_propagation() }
+  if event.key != " " { return }
+  event.stop_propagation()
+
+  // If it was already down when the button took the focus, it was meant for a toss.
+  if event.repeat { event.prevent_default() }
 }
