@@ -15,7 +15,7 @@ test "a snake is held by one that lifts it, and not by one that weighs it down" 
   expect lifts(0.0, [0.2], [0.0, -1.0, 1.8]).holder(0, unknown) == :snake(2)
 }
 
-test "a ring of snakes is broken at the branch" {
+test "the snake that would close a ring is held by its branch" {
   holders: List<Holder> = [:snake(1), :snake(2), :lawn]
   expect lifts(0.0, [3.0], [4.0, -6.0, 0.0]).holder(2, holders) == :branch(0)
 }
