@@ -161,6 +161,28 @@ test "a snake that lies flat on the lawn scores nothing, even on top of one that
   expect yard.scores[5].points() == 0 and yard.snakes[5].state == :fallen
 }
 
+// Scores snakes that are in the air, and have come to rest with these lifts.
+fn scores_with(lifts: [Lifts]) -> List<Score> {
+  var yard = Yard(Perch.apple.branches())
+  yard.snakes = lifts.map(own => Snake { ..Snake.thrown(Aim {}, yard.branches), lifts: own })
+  yard.come_to_rest()
+  yard.scores
+}
+
+test "a ring of three snakes scores for the branch that lifts one of them, in any order" {
+  (first, second, third) = each((0, 1, 2), (0, 2, 1), (1, 0, 2), (1, 2, 0), (2, 0, 1), (2, 1, 0))
+  var lifts = List.filled(3, Lifts.zero(3, 3))
+  lifts[first].branches[1] = 3.0
+  for (lifted, lifter, lift) in [(first, second, 4.0), (second, third, 5.0), (third, first, 6.0)] {
+    lifts[lifted].snakes[lifter] = lift
+    lifts[lifter].snakes[lifted] = -lift
+  }
+
+  scores = scores_with(lifts)
+  expect scores.all(score => score.branch == 1 and score.points() == 2)
+  expect scores[first].holder == :branch(1)
+}
+
 pub fn furthest_move(from: [Snake], to: [Snake]) -> F64 {
   var furthest = 0.0
   for i, snake in from {
