@@ -1,3 +1,4 @@
+import random { Rng }
 import ../rules/body { link_count }
 import ../rules/perch { Perch }
 import ../rules/plane { Point, distance, point }
@@ -181,6 +182,75 @@ test "a ring of three snakes scores for the branch that lifts one of them, in an
   scores = scores_with(lifts)
   expect scores.all(score => score.branch == 1 and score.points() == 2)
   expect scores[first].holder == :branch(1)
+}
+
+// The lifts are small whole numbers, so that they often tie. Nothing touches the lawn.
+fn random_lifts(edit rng: Rng) -> List<Lifts> {
+  count = rng.between(3, 6)
+  var lifts = List.filled(count, Lifts.zero(3, count))
+  for i in 0..count {
+    if rng.below(3) == 0 { lifts[i].branches[rng.below(3)] = F64(rng.between(1, 3)) }
+    for other in 0..i {
+      lift = F64(rng.between(-6, 6))
+      (lifts[i].snakes[other], lifts[other].snakes[i]) = (lift, -lift)
+    }
+  }
+
+  lifts
+}
+
+// Whether each snake is lifted by a branch, at least in part, or by a snake that is, and so on.
+fn are_all_borne(lifts: [Lifts]) -> Bool {
+  var borne = lifts.map(own => own.branches.any(lift => lift > 0.0))
+  for _ in lifts {
+    for i, own in lifts {
+      for other, lift in own.snakes {
+        if lift > 0.0 and borne[other] { borne[i] = true }
+      }
+    }
+  }
+
+  not borne.has(false)
+}
+
+fn greatest_lifter(own: Lifts) -> Holder {
+  all = own.branches + own.snakes
+  at = all.find(all.max() else 0.0) else panic("nothing lifts it")
+  if at < 3 { :branch(at) } else { :snake(at - 3) }
+}
+
+// The snakes that make a ring with this one, in the order thrown. It's empty if there's no ring.
+fn ring_with(snake: Size, holders: [Holder]) -> List<Size> {
+  var ring: List<Size> = [snake]
+  while holders[ring[ring.size - 1]] is :snake(next) {
+    if next == snake { return ring.sorted() }
+    if ring.has(next) { break }
+    ring.push(next)
+  }
+
+  []
+}
+
+test "in any tangle that branches bear, every snake scores, and only a ring changes a holder" {
+  var rng = random.new(7), broken = 0
+  for _ in 0..10_000 {
+    lifts = random_lifts(edit rng)
+    if not are_all_borne(lifts) { continue }
+    scores = scores_with(lifts)
+    expect scores.all(score => score.branch is not none)
+
+    // The rules say just where a ring is broken if a branch lifts some snake in it.
+    greatest = lifts.map(greatest_lifter)
+    by_branch = lifts.map(own => own.branches.max() else 0.0)
+    breaks = List.filled_by(lifts.size, i => ring_with(i, greatest).max_by(j => by_branch[j]))
+    if breaks.any(at => at is some(i) and by_branch[i] == 0.0) { continue }
+    for i, score in scores {
+      expect (score.holder != greatest[i]) == (breaks[i] == i)
+      if breaks[i] == i { broken += 1 }
+    }
+  }
+
+  expect broken > 500
 }
 
 pub fn furthest_move(from: [Snake], to: [Snake]) -> F64 {
