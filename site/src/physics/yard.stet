@@ -2,7 +2,7 @@
 // and then scores every snake afresh.
 import ../rules/body { staying_put_is_safe }
 import ../rules/coils { complete_coils }
-import ../rules/holders { Lifts }
+import ../rules/holders { Lifts, holders_of }
 import ../rules/perch { Branch }
 import ../rules/plane { Point }
 import ../rules/scoring { Holder, Resting, Score }
@@ -290,15 +290,10 @@ fn Yard.holders(self) -> List<Holder> {
     if snake.is_low() { result[i] == :lawn }
   }
 
-  var holders = List.filled_by(@snakes.size, i => if @snakes[i].is_awake() or @snakes[i].is_low() {
-    Holder.lawn
-  } else {
-    @scores[i].holder
+  known = List<Holder?>.filled_by(@snakes.size, i => {
+    if @snakes[i].is_low() { return :lawn }
+    if @snakes[i].is_awake() { none } else { @scores[i].holder }
   })
 
-  for i, snake in @snakes {
-    if snake.is_awake() and not snake.is_low() { holders[i] = snake.lifts.holder(i, holders) }
-  }
-
-  holders
+  holders_of(@snakes.map(snake => snake.lifts), known)
 }
