@@ -8,6 +8,7 @@ import ./physics/aim { Aim }
 import ./physics/yard { tick_seconds }
 import ./report
 import ./rival
+import ./rules/coils { worths_coiled_on }
 import ./rules/scorecard { Side }
 import ./rules/scoring { Score }
 import ./saved
@@ -129,7 +130,9 @@ pub fn advance(seconds: F64) {
 }
 
 fn end_toss(scores_before: [Score]) {
-  @news = report.of_toss(@mode, @game.throwers, scores_before, @scores)
+  latest = @game.yard.snakes[scores_before.size]
+  coiled_on = worths_coiled_on(latest.body.beads, @game.yard.branches)
+  @news = report.of_toss(@mode, @game.throwers, scores_before, @scores, coiled_on)
   change = @scores.sum(score => score.points()) - scores_before.sum(score => score.points())
   if change != 0 {
     sound.play(if change > 0 { :gain } else { :loss })

@@ -1,17 +1,25 @@
 // Puts what has happened into words.
 import ./mode { Mode }
+import ./rules/perch { Worth }
 import ./rules/scorecard { Side, Tally }
 import ./rules/scoring { Score }
 
 const ordinals: List<Text> = ["first", "second", "third", "fourth", "fifth", "sixth"]
 
-// What the latest snake scored, and what it did to the others. `before` has their scores before it.
-pub fn of_toss(mode: Mode, throwers: [Side], before: [Score], after: [Score]) -> Text {
+// What the latest snake scored, and what it did to the others. `before` has their scores before it,
+// and `coiled_on` has the numbers on the branches that it's coiled on.
+pub fn of_toss(
+  mode: Mode,
+  throwers: [Side],
+  before: [Score],
+  after: [Score],
+  coiled_on: [Worth],
+) -> Text {
   require after.size == throwers.size, before.size + 1 == after.size, after.size <= ordinals.size
 
   latest = before.size
   var sentences: List<Text> = [
-    "{mode.possessive_of(throwers[latest])} snake {outcome(after[latest])}.",
+    "{mode.possessive_of(throwers[latest])} snake {outcome(after[latest], coiled_on)}.",
   ]
   for i, earlier in before {
     change = change_of(earlier, after[i]) else continue
@@ -22,16 +30,20 @@ pub fn of_toss(mode: Mode, throwers: [Side], before: [Score], after: [Score]) ->
   sentences.join(" ")
 }
 
-fn outcome(score: Score) -> Text {
+fn outcome(score: Score, coiled_on: [Worth]) -> Text {
   if score.branch is none { return "ends on the lawn" }
-  hangs = if score.holder is :snake(_) { "hangs on another and " } else { "" }
   coils = if score.coils == 0 {
     "no full coil"
   } else {
     Int(score.coils).with_noun("coil", "coils")
   }
 
-  "{hangs}scores {score.points()}: {score.worth} for the branch, and {coils}"
+  scores = "scores {score.points()}: {score.worth} for the branch, and {coils}"
+  if coiled_on.filter(worth => worth != score.worth).max() is some(other) {
+    return "is coiled on the {other}, but more of its weight hangs from the {score.worth}. It {scores}"
+  }
+
+  if score.holder is :snake(_) { "hangs on another and {scores}" } else { scores }
 }
 
 fn change_of(before: Score, after: Score) -> Text? {

@@ -34,3 +34,18 @@ test "each side keeps its own aim" {
   toss(tab, 79, 1, 1)
   expect tab.texts(css(".reading")) == ["80°", "0%", "none"]
 }
+
+test "the news says when a snake is coiled on one number and scores for another" {
+  tab = open_game()
+  toss(tab, 54, 58, 6)
+  toss(tab, 42, 65, 7)
+  expect news(tab)
+    == "Berry’s snake is coiled on the 2, but more of its weight hangs from the 3. "
+      + "It scores 4: 3 for the branch, and 1 coil."
+
+  tab.click("New game")
+  tab.click("Two players")
+  toss(tab, 45, 26, 8)
+  toss(tab, 45, 30, 0)
+  expect news(tab) == "Berry’s snake hangs on another and scores 2: 1 for the branch, and 1 coil."
+}

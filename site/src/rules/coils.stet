@@ -1,6 +1,6 @@
 // Counting how many times a snake goes round a branch.
 import math { tau }
-import ./perch { Branch }
+import ./perch { Branch, Worth }
 import ./plane { Point, distance }
 
 // A coil has to come back this near to where it began, which leaves room for another snake's head
@@ -46,6 +46,11 @@ pub fn complete_coils(beads: [Point], branches: [Branch]) -> u8 {
 
   count = branches.sum(branch => whole_turns(winding(beads, branch.center)))
   u8(min(count, 255))
+}
+
+// The numbers on the branches that the snake has a complete coil on.
+pub fn worths_coiled_on(beads: [Point], branches: [Branch]) -> List<Worth> {
+  branches.filter(branch => complete_coils(beads, [branch]) > 0).map(branch => branch.worth)
 }
 
 fn whole_turns(turns: F64) -> Int {

@@ -1,3 +1,4 @@
+import ./perch { Worth }
 import ./plane { between, heading, point }
 
 const post = Branch { center: point(500.0, 300.0), radius: 4.0, worth: 1 }
@@ -74,4 +75,12 @@ test "coils on two branches add up, but their leftovers don't" {
   other = Branch { ..post, center: point(600.0, 300.0) }
   beads = arc(-600, 0) + arc(180, 780).map(bead => bead + point(100.0, 0.0))
   expect complete_coils(beads, [post, other]) == 2
+}
+
+test "a snake is coiled on just the branches that it goes right round" {
+  branches = [post, Branch { ..post, center: point(600.0, 300.0), worth: 4 }]
+  for (degrees, worths) in [(480, List<Worth>.filled(1, 1)), (780, [1, 4])] {
+    beads = arc(-600, 0) + arc(180, degrees).map(bead => bead + point(100.0, 0.0))
+    expect worths_coiled_on(beads, branches) == worths
+  }
 }
