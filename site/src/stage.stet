@@ -8,6 +8,10 @@ import ./drag
 import ./play
 import ./rules/plane { Point, point }
 
+// Tags are placed for the largest that they get on this screen, so they stay put as the camera zooms.
+var largest_label_scale = 1.0
+live tags = scene.tags_of(play.game, @largest_label_scale)
+
 pub view Stage() {
   <canvas
     role="img"
@@ -41,7 +45,9 @@ fn animate(canvas: HTMLCanvasElement) {
     is_calm = Window.matches_media("(prefers-reduced-motion: reduce)")
     shot = shot.eased_toward(if is_calm { whole_garden } else { wanted_shot() }, seconds)
     breeze_seconds = if is_calm { 0.0 } else { now / 1000.0 }
-    scene.draw(pen, shot.fitted_to(prepare(canvas, pen)), play.game, aiming(), breeze_seconds)
+    screen = prepare(canvas, pen)
+    @largest_label_scale = whole_garden.fitted_to(screen).label_scale()
+    scene.draw(pen, shot.fitted_to(screen), play.game, @tags, aiming(), breeze_seconds)
   }
 }
 

@@ -11,14 +11,14 @@ import ./depth { nearer, poses_seen }
 import ./guide
 import ./scenery
 import ./snake_art { Figure }
-import ./tags
+import ./tags { Tag }
 import ./thrower
 import ./tree
 
 // The toss that a player is lining up, and their last one at this perch.
 pub data Aiming { aim: Aim, last_toss: Aim? }
 
-pub fn draw(pen: Pen, frame: Frame, game: Game, aiming: Aiming?, seconds: F64) {
+pub fn draw(pen: Pen, frame: Frame, game: Game, placed: [Tag], aiming: Aiming?, seconds: F64) {
   brush.look_through(pen, frame)
   scenery.draw(pen, frame, game.perch, seconds)
   tree.draw_behind(pen, game.perch, seconds)
@@ -26,11 +26,13 @@ pub fn draw(pen: Pen, frame: Frame, game: Game, aiming: Aiming?, seconds: F64) {
   if aiming?.last_toss is some(aim) { guide.draw_trail(pen, aim) }
   if aiming?.aim is some(aim) { guide.draw(pen, aim, game.next_thrower()) }
   draw_thrower(pen, game)
-  figures = figures_of(game)
-  draw_snakes_and_rungs(pen, game, figures)
-  if game.yard.is_at_rest() {
-    tags.draw(pen, figures, game.yard.scores, frame.label_scale())
-  }
+  draw_snakes_and_rungs(pen, game, figures_of(game))
+  tags.draw(pen, placed, frame.label_scale())
+}
+
+pub fn tags_of(game: Game, scale: F64) -> List<Tag> {
+  if not game.yard.is_at_rest() { return [] }
+  tags.tags_for(figures_of(game), game.yard.scores, game.yard.branches, scale)
 }
 
 fn draw_thrower(pen: Pen, game: Game) {

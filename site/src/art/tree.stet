@@ -10,6 +10,8 @@ import ./foliage
 // How far a rung runs on each side of the plane of play.
 const rung_reach = 29.0
 
+pub const sign_radius = 14.0
+
 const bark = "#a3846d"
 const bark_shade = "#917260"
 
@@ -41,8 +43,11 @@ pub fn draw_behind(pen: Pen, perch: Perch, seconds: F64) {
   foliage.draw_falling_leaves(pen, perch, seconds)
 }
 
+// Where a bough turns into its rung.
+fn elbow_of(branch: Branch) -> Point { branch.center - nearer * rung_reach }
+
 fn draw_bough(pen: Pen, trunk: Curve, branch: Branch) {
-  elbow = branch.center - nearer * rung_reach
+  elbow = elbow_of(branch)
   fork = trunk.at((elbow.y - 130.0) / trunk_height)
 
   // A bough to the right of the trunk has to swing out past its rung, and come back to it.
@@ -93,11 +98,14 @@ fn draw_limb(pen: Pen, curve: Curve, first_radius: F64, last_radius: F64) {
   brush.polygon(pen, middle + right.reversed(), bark_shade)
 }
 
+pub fn sign_center(branch: Branch, scale: F64) -> Point {
+  elbow_of(branch) + point(7.0, 10.0 + sign_radius * scale)
+}
+
 pub fn draw_sign(pen: Pen, branch: Branch, scale: F64) {
-  elbow = branch.center - nearer * rung_reach
-  center = elbow + point(7.0, 10.0 + 14.0 * scale)
-  brush.line(pen, [elbow, center], 2.5, "#5b3a24")
-  brush.disc(pen, center, 14.0 * scale, "#5b3a24")
+  center = sign_center(branch, scale)
+  brush.line(pen, [elbow_of(branch), center], 2.5, "#5b3a24")
+  brush.disc(pen, center, sign_radius * scale, "#5b3a24")
   brush.disc(pen, center, 12.0 * scale, "#fff6df")
   brush.write(pen, "{branch.worth}", center, 16.0 * scale, "#4a2c18")
 }

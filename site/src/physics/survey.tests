@@ -2,6 +2,7 @@
 // would. It doesn't use the lifts or the angles that the yard scores by.
 import random { Rng }
 import ../art/depth { expect_a_true_picture }
+import ../art/tags { expect_clear_tags }
 import ../rules/body { link_count, link_length }
 import ../rules/perch { Perch }
 import ../rules/plane { Point, distance }
@@ -76,6 +77,7 @@ test "of 600 tosses at each perch, all are scored fairly, and one at most has a 
       expect_fair_scores(yard)
       expect_true_rest(yard)
       expect_a_true_picture(yard)
+      expect_clear_tags(yard)
       if yard.seconds_since_toss() > 12.0 { long_tosses += 1 }
     }
 

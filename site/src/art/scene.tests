@@ -1,0 +1,50 @@
+import test_tabs { BrowserTab, TestColor, wait }
+import ../page_helpers { color_of, is_snake, open_game, toss }
+import ../physics/rope { head }
+import ../rules/plane { between }
+import ./tags { ends_of }
+
+with test_tabs
+
+const gold = TestColor { r: 255, g: 201, b: 40, a: 255 }
+const berry = TestColor { r: 221, g: 47, b: 127, a: 255 }
+
+// Makes the same five tosses on the page and in a Game, which says where to look on the page.
+fn busy_tree() -> (BrowserTab, Game) {
+  tab = open_game()
+  var game = Game(false)
+  for (degrees, power, tumble) in [
+    (54, 58, 6), (42, 66, 8), (45, 26, 8), (45, 30, 0), (55, 60, 5),
+  ] {
+    toss(tab, degrees, power, tumble)
+    game.toss(Aim { degrees, power, tumble })
+    while game.phase == :moving { game.tick() }
+  }
+
+  tab.resize(1000, 860, pixel_ratio: 2.0)
+  wait(200ms)
+  (tab, game)
+}
+
+test "in a busy tree, each tag has a line in its color to its own snake, and covers no head" {
+  set_time_limit(120s)
+  (tab, game) = busy_tree()
+  figures = figures_of(game)
+  lines = tags_of(game, 1.0).map(ends_of)
+  expect lines.size == 5
+  for i, (center, anchor) in lines {
+    color = if i % 2 == 0 { gold } else { berry }
+    for share in [0.6, 0.75, 0.9] {
+      expect color_of(tab, between(center, anchor, share)) == color
+    }
+
+    nearest =
+      figures.min_by(figure => figure.beads.map(bead => distance(bead, anchor)).min() else 0.0)
+    expect nearest?.beads == figures[i].beads
+  }
+
+  // The fourth snake's head hangs under the 1.
+  skull = figures[3].beads[head]
+  expect distance(skull, point(473.0, 185.0)) < 1.0
+  for x in [-1.0, 1.0] { expect is_snake(color_of(tab, skull + point(x, 4.0))) }
+}
