@@ -2,6 +2,7 @@ import test_tabs { BrowserTab, TestColor, wait }
 import ../page_helpers { color_of, is_snake, open_game, toss }
 import ../physics/rope { head }
 import ../rules/plane { between }
+import ./lettering
 import ./tags { ends_of }
 
 with test_tabs
@@ -47,4 +48,25 @@ test "in a busy tree, each tag has a line in its color to its own snake, and cov
   skull = figures[3].beads[head]
   expect distance(skull, point(473.0, 185.0)) < 1.0
   for x in [-1.0, 1.0] { expect is_snake(color_of(tab, skull + point(x, 4.0))) }
+}
+
+test "each branch shows its own worth" {
+  set_time_limit(120s)
+  (tab, _) = busy_tree()
+  cream = TestColor { r: 255, g: 246, b: 223, a: 255 }
+  signs = [point(524.6, 268.0), point(754.6, 323.0), point(624.6, 473.0)]
+  expect signs.map(center => lettering.read(tab, center, (7, 7), cream)) == ["1", "2", "3"]
+}
+
+test "each tag shows its own snake's score" {
+  set_time_limit(120s)
+  (tab, game) = busy_tree()
+  tags = tags_of(game, 1.0)
+  read = List.filled_by(tags.size, i => {
+    // The fifth tag is a short one.
+    reach = (if i == 4 { 7 } else { 16 }, 6)
+    lettering.read(tab, ends_of(tags[i]).0, reach, if i % 2 == 0 { gold } else { berry })
+  })
+
+  expect read == ["3+1", "3+1", "1+3", "1+1", "3"]
 }
