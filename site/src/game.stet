@@ -1,4 +1,5 @@
 // A whole game: three rounds, each on a perch of its own.
+import json { Json }
 import ./physics/aim { Aim }
 import ./physics/snake { moved_safely, one_was_thrown }
 import ./physics/yard { Yard, ticks_per_second }
@@ -6,6 +7,7 @@ import ./rules/perch { Perch }
 import ./rules/scorecard { Scorecard, Side, Tally, tosses_per_round }
 
 pub type Phase = aiming | moving | round_over | game_over
+pub Phase is Json
 
 pub type Game {
   pub readonly card: Scorecard,
@@ -17,7 +19,7 @@ pub type Game {
   pub readonly throwers: List<Side> = [],
 }
   // The snakes meet the branches of the perch that's shown.
-  claim identical(@yard.branches, @perch.branches())
+  claim @yard.branches == @perch.branches()
   // The players wait only while a snake is moving, and no toss takes more than 24 seconds.
   claim (@phase == :moving) == not @yard.is_at_rest()
   claim if @phase == :moving { 0 <= @yard.ticks_since_toss < 24 * ticks_per_second }
@@ -34,6 +36,13 @@ pub type Game {
   // A game is three rounds, one at each perch in turn.
   claim @card.rounds.size == Int(@perch) + if @phase is :aiming | :moving { 0 } else { 1 }
   claim (@phase == :game_over) == (@card.rounds.size == 3)
+  // A round that has just ended banked as many points as its snakes have.
+  claim if @phase is :round_over | :game_over {
+    @card.rounds[Int(@perch)].gold + @card.rounds[Int(@perch)].berry
+      == @yard.scores.sum(score => score.points())
+  }
+
+pub Game is Json
 
 pub fn Game.new(is_solo: Bool) -> Game { Game { card: Scorecard(is_solo) } }
 

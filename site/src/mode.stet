@@ -1,4 +1,5 @@
 // Who is playing, and what the page calls them.
+import json { Json }
 import ./rules/scorecard { Side }
 
 pub table Mode | title: Str      | blurb: Str {
@@ -6,6 +7,8 @@ pub table Mode | title: Str      | blurb: Str {
   friends      | "Two players"   | "Take turns with a friend on this screen."
   solo         | "Solo"          | "All six snakes are yours, to spoil or to spare."
 }
+
+pub Mode is Json
 
 pub table Mode.name_of(self, side: Side) -> Str {
   :friends | :gold  => "Gold"

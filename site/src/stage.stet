@@ -8,7 +8,8 @@ import ./drag
 import ./play
 import ./rules/plane { Point, point }
 
-// Tags are placed for the largest that they get on this screen, so they stay put as the camera zooms.
+// Tags are placed for the largest that they get on this screen, so they stay put as the camera
+// zooms.
 var largest_label_scale = 1.0
 live tags = scene.tags_of(play.game, @largest_label_scale)
 

@@ -1,4 +1,5 @@
 // What the player chooses, and how a snake leaves the hand because of it.
+import json { Json }
 import math { tau }
 import ../rules/body { bead_count, link_length }
 import ../rules/plane { Point, heading, point }
@@ -11,6 +12,7 @@ pub type Power = Int where 0 <= it <= 100
 pub type Tumble = Int where -24 <= it <= 24
 
 pub data Aim { degrees: Degrees = 55, power: Power = 60, tumble: Tumble = 8 }
+pub Aim is Json
 
 // The snake hangs from the hand by its tail until it's thrown.
 pub const hand = point(40.0, 232.0)

@@ -1,5 +1,6 @@
 // How one snake moves by itself. It's a chain of weighted beads, stepped by position: every bead
 // drifts, the links pull them back together, and a bead's new velocity is how far it really went.
+import json { Json }
 import ../rules/body { bead_count, link_count, link_length }
 import ../rules/plane { Point, distance, point }
 
@@ -27,8 +28,10 @@ pub const total_mass = masses.sum()
 const tightest_bend = 1.8 * link_length
 
 pub data Bead { at: Point, was: Point, velocity: Point }
+pub Bead is Json
 
-pub type Rope { pub beads: List<Bead>, rows: List<Row> }
+pub type Rope { pub beads: List<Bead>, rows: List<Row> = List.filled(link_count, Row {}) }
+pub Rope is Json { skip rows }
 
 // One link's equation in `pull_taut`. The rows are kept only so that they aren't allocated each
 // time.
@@ -38,7 +41,7 @@ pub fn Rope.new(positions: [Point], velocity_at: fn(Point) -> Point) -> Rope {
   require positions.size == bead_count
 
   beads = positions.map(at => Bead { at, was: at, velocity: velocity_at(at) })
-  Rope { beads, rows: List.filled(link_count, Row {}) }
+  Rope { beads }
 }
 
 pub fn Rope.positions(self) -> List<Point> { @beads.map(bead => bead.at) }

@@ -1,4 +1,5 @@
 // A snake that has been thrown: the physics that proposes its moves, and the Body that takes them.
+import json { Json }
 import ../rules/body { Body, is_safe_move }
 import ../rules/holders { Lifts }
 import ../rules/perch { Branch }
@@ -13,13 +14,15 @@ const speed_kept = 0.8
 // A snake that's asleep stays exactly as it is until another comes up to it. One that has fallen
 // lies to the side on the lawn, where nothing reaches it.
 pub type State = awake | asleep | fallen
+pub State is Json
 
 pub data BeadId { snake: Size, bead: Size }
+pub BeadId is Json
 
 pub data Snake {
   body: Body,
   rope: Rope,
-  lifts: Lifts,
+  lifts: Lifts = Lifts.zero(0, 0),
   state: State = :awake,
   bite: BeadId? = none,
   refused_moves: Int = 0,
@@ -27,6 +30,9 @@ pub data Snake {
   // How fast the whole snake was going in its last move.
   velocity: Point,
 }
+
+// Lifts are measured afresh after each toss.
+pub Snake is Json { skip lifts }
 
 pub fn Snake.thrown(aim: Aim, branches: [Branch]) -> Snake {
   claim identical(result.body.branches, branches) and identical(result.body.beads, held_pose)

@@ -1,5 +1,6 @@
 // One round's snakes on one perch. The yard runs the physics from a toss until everything is still,
 // and then scores every snake afresh.
+import json { Json }
 import ../rules/body { staying_put_is_safe }
 import ../rules/coils { complete_coils }
 import ../rules/holders { Lifts, holders_of }
@@ -52,7 +53,7 @@ pub type Yard {
   ticks_since_landing: Int? = none,
 }
   // The branches that a snake is kept out of are the yard's own.
-  claim every snake in @snakes { identical(snake.body.branches, @branches) }
+  claim every snake in @snakes { snake.body.branches == @branches }
   // At rest, no score is stale. Each snake has one, and it's for where the snake lies now.
   claim if @snakes.all(snake => not snake.is_awake()) {
     @scores.size == @snakes.size and every i, score in @scores {
@@ -60,6 +61,7 @@ pub type Yard {
     }
   }
   // Snakes can't score by holding each other up.
+  // allow(slow-guard): a round has six snakes.
   claim every score in @scores {
     if score.branch is some(branch) {
       any other in @scores { other.holder == :branch(branch) }
@@ -75,6 +77,13 @@ pub type Yard {
   claim every snake in @snakes { snake.state != :fallen or snake.is_low() }
   // No toss starts with jaws joining a fallen snake to another.
   claim if @snakes.all(snake => not snake.is_awake()) { jaws.bites_are_in_play(@snakes) }
+
+// Only a yard that's at rest is saved, and the next toss starts these three afresh.
+pub Yard is Json {
+  skip tangle
+  skip last_seen
+  skip has_stirred
+}
 
 spec fn follows_its_holder(score: Score, scores: [Score]) -> Bool {
   match score.holder {

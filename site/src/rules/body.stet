@@ -1,5 +1,6 @@
 // Where a snake is. The physics only proposes moves, and a Body refuses any that would stretch it
 // or take it through a branch. The page draws and scores nothing but Bodies.
+import json { Json }
 import ./perch { Branch }
 import ./plane { Point, between, squared_distance }
 
@@ -19,6 +20,8 @@ const least_clearance = 2.2
 
 pub type Body { pub readonly branches: List<Branch>, pub readonly beads: List<Point> }
   claim is_sound(@beads, @branches)
+
+pub Body is Json
 
 // Returns none if the beads are stretched, or lie in a branch.
 pub fn Body.of(beads: [Point], branches: [Branch]) -> Body? {

@@ -1,5 +1,6 @@
 // The trees that snakes are tossed at. Each branch bends toward the viewer, so it crosses the plane
 // of play as a circle.
+import json { Json }
 import ./plane { Point, point }
 
 pub type Worth = Int where 1 <= it <= 5
@@ -7,11 +8,15 @@ pub type Worth = Int where 1 <= it <= 5
 pub data Branch { center: Point, radius: F64, worth: Worth }
   where center.x.abs() <= 2000.0 and center.y.abs() <= 2000.0 and 3.0 <= radius <= 20.0
 
+pub Branch is Json
+
 pub table Perch | title: Str {
   apple         | "The Apple Tree"
   willow        | "The Leaning Willow"
   oak           | "The Old Oak"
 }
+
+pub Perch is Json
 
 // The branches that are harder to reach are worth more. They're thinner too, and take more coils.
 pub fn Perch.branches(self) -> List<Branch> {

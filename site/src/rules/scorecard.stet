@@ -1,4 +1,5 @@
 // Whose turn it is, and who is winning.
+import json { Json }
 import ./scoring { Score }
 
 pub const round_count = 3
@@ -6,6 +7,7 @@ pub const tosses_per_round = 6
 
 // The sides go by the color of their snakes' bands. Someone who plays alone is gold.
 pub type Side = gold | berry
+pub Side is Json
 
 pub table Side.other(self) -> Side {
   :gold  => :berry
@@ -13,6 +15,7 @@ pub table Side.other(self) -> Side {
 }
 
 pub data Tally { gold: Int = 0, berry: Int = 0 }
+pub Tally is Json
 
 pub fn Tally.of(self, side: Side) -> Int {
   if side == :gold { @gold } else { @berry }
@@ -31,6 +34,13 @@ pub type Scorecard {
   pub readonly starter: Side = :gold,
 }
   claim @rounds.size <= round_count
+  claim every round in @rounds { round.gold >= 0 and round.berry >= 0 }
+  claim if @is_solo {
+    every round in @rounds { round.berry == 0 }
+  }
+  claim if @rounds.is_empty() { @starter == :gold }
+
+pub Scorecard is Json
 
 pub fn Scorecard.new(is_solo: Bool) -> Scorecard { Scorecard { is_solo } }
 

@@ -1,13 +1,16 @@
 // What each snake is worth, once they're all at rest.
+import json { Json }
 import ./perch { Branch }
 
 // What bears the most of a snake's weight. Branches and snakes go by their places in their lists.
 pub type Holder = lawn | branch(Size) | snake(Size)
+pub Holder is Json
 
 pub data Resting { holder: Holder, coils: u8 }
 
 // A snake that no branch supports has no `branch`, and both parts of its score are 0.
 pub data Score { holder: Holder, branch: Size?, worth: u8, coils: u8 }
+pub Score is Json
 
 pub fn Score.points(self) -> Int {
   claim result == Int(@worth) + Int(@coils)

@@ -1,0 +1,98 @@
+import random
+import ./rival
+
+const low_coil = Aim { degrees: 45, power: 26, tumble: 8 }
+
+fn checkpoint_of(game: Game) -> Checkpoint {
+  Checkpoint { mode: :friends, game, news: "Gold’s toss.", aims: [low_coil, Aim {}] }
+}
+
+fn play(edit game: Game, aim: Aim) {
+  game.toss(aim)
+  while game.phase == :moving { game.tick() }
+}
+
+// Robin aims at the other side's snakes, so these games are full of tangles, bites and falls.
+test "a game that's read back before every step goes exactly as one that never is" {
+  set_time_limit(180s)
+  var rng = random.new(each(0..8))
+  var game = Game(false), reloaded = Game(false)
+  while game.phase != :game_over {
+    if game.phase == :round_over {
+      game.start_next_round()
+      reloaded.start_next_round()
+    } else {
+      aim = rival.choose(game, edit rng)
+      play(edit game, aim)
+      play(edit reloaded, aim)
+    }
+
+    reloaded = read(write(checkpoint_of(reloaded)))?.game else panic("a true game was refused")
+    expect reloaded.card == game.card and reloaded.phase == game.phase
+    expect reloaded.throwers == game.throwers and reloaded.yard.scores == game.yard.scores
+    for i, snake in game.yard.snakes {
+      again = reloaded.yard.snakes[i]
+      expect again.body == snake.body and again.state == snake.state and again.bite == snake.bite
+    }
+  }
+}
+
+// Gold has banked 4 at the apple tree. At the willow, Berry's snake hangs from Gold's by its jaws.
+fn sample() -> Text {
+  var game = Game(false)
+  play(edit game, low_coil)
+  for _ in 0..5 { play(edit game, Aim { degrees: 15, power: 0, tumble: 0 }) }
+  game.start_next_round()
+  for _ in 0..2 { play(edit game, Aim { degrees: 61, power: 52, tumble: 4 }) }
+  write(checkpoint_of(game))
+}
+
+test "a text that's cut short, or has any one digit changed, is refused" {
+  text = sample()
+  expect read(text) is not none
+  for at in 0..text.size by 23 {
+    expect read(text.first_bytes(at)) is none
+    if not text[at].is_digit() { continue }
+    digit = if text[at] == '1' { 2 } else { 1 }
+    expect read("{text[..at]}{digit}{text[at + 1..]}") is none
+  }
+}
+
+test "a game that breaks the rules is refused, even with the right checksum" {
+  body = sample().cut(' ').1 else panic("there's no checksum")
+  expect read(with_checksum(body)) is not none
+  origin = `{"x":0,"y":0}`
+  for (honest, forged) in [
+    (`"mode":"friends"`, `"mode":"solo"`),
+    (`"perch":"willow"`, `"perch":"oak"`),
+    (`"phase":"aiming"`, `"phase":"round_over"`),
+    (`"gold":4`, `"gold":49`),
+    (`"gold":4`, `"gold":-4`),
+    (`"berry":0`, `"berry":9223372036854775807`),
+    (`"berry":0`, `"berry":5`),
+    (`"rounds":[`, `"rounds":[{"gold":4,"berry":0},`),
+    (`["gold","berry"]`, `["gold","gold"]`),
+    (`"worth":2,"coils":2`, `"worth":4,"coils":2`),
+    (`"worth":2,"coils":2`, `"worth":2,"coils":3`),
+    (`"holder":{"snake":0}`, `"holder":{"snake":7}`),
+    (`"state":"asleep"`, `"state":"awake"`),
+    (`"bead":37`, `"bead":41`),
+    (`"beads":[{"x":`, `"beads":[{"x":1`),
+    (
+      `"rope":{"beads":[`,
+      "\"rope\":\{\"beads\":[\{\"at\":{origin},\"was\":{origin},\"velocity\":{origin}},",
+    ),
+    (`"degrees":45`, `"degrees":81`),
+  ] {
+    expect body.contains(honest) and read(with_checksum(body.replace(honest, forged))) is none
+  }
+}
+
+test "a game is refused in the middle of a toss, or with a toss after its round's last" {
+  var game = Game(false)
+  game.toss(low_coil)
+  expect read(write(checkpoint_of(game))) is none
+  for _ in 0..6 { play(edit game, Aim { degrees: 15, power: 0, tumble: 0 }) }
+  expect read(write(checkpoint_of(game))) is not none
+  expect read(write(Checkpoint { ..checkpoint_of(game), toss: low_coil })) is none
+}
