@@ -52,6 +52,11 @@ pub fn toss(tab: BrowserTab, arc: Int, power: Int, tumble: Int) {
 
 pub fn news(tab: BrowserTab) -> Text { tab.texts(css(".news")).join("") }
 
+// The arc, the power and the tumble.
+pub fn sliders(tab: BrowserTab) -> Text {
+  "{tab.value("Arc")} {tab.value("Power")} {tab.value("Tumble")}"
+}
+
 pub fn miss(tab: BrowserTab, times: Int) {
   for _ in 0..times { toss(tab, 80, 0, 0) }
 }

@@ -1,6 +1,7 @@
 // The game that's being played, and what the player can do to it.
 import random
 import ./art/director
+import ./checkpoint { Checkpoint }
 import ./cues
 import ./game { Game }
 import ./mode { Mode }
@@ -24,14 +25,16 @@ pub var mode = Mode.rival
 pub var game = Game(false)
 pub var news: Text = first_news
 
-// Each side keeps its own aim, to improve on at its next turn.
+// Each side keeps its own aim, to improve on at its next turn. A reload goes back to the aim that it
+// last tossed with, and its last toss at this perch is shown as a trail.
 var aims = [first_aim, first_aim]
+var tossed_aims = [first_aim, first_aim]
 var last_tosses: [Aim?; 2] = [none, none]
 pub var rivals_aim = first_aim
 
 // Time that has passed, but is too short for a tick.
 var spare_seconds = 0.0
-pub var seconds_at_rest = 0.0
+pub var seconds_at_rest = F64.infinity()
 var listener = cues.Listener()
 
 pub live phase = @game.phase
@@ -60,12 +63,39 @@ pub live aimer: Side = if @mode == :friends { @game.next_thrower() } else { :gol
 pub live aim = @aims[Int(@aimer)]
 pub live last_toss = @last_tosses[Int(@aimer)]
 
+task restore_game {
+  match saved.find_game() {
+    :nothing => {}
+    :damaged => @news = "The last game couldn’t be restored, so this is a new one."
+    :game(kept) => {
+      (@mode, @game, @news) = (kept.mode, kept.game, kept.news)
+      (@aims, @tossed_aims, @last_tosses) = (kept.aims, kept.aims, kept.last_tosses)
+
+      // The physics has no chance in it, so this ends as it would have.
+      if kept.toss is some(chosen) { fly(chosen) }
+    }
+  }
+}
+
+fn checkpoint_now(toss: Aim? = none) -> Checkpoint {
+  Checkpoint {
+    mode: @mode,
+    game: @game,
+    toss,
+    news: @news,
+    aims: @tossed_aims,
+    last_tosses: @last_tosses,
+  }
+}
+
 pub fn start_game(chosen: Mode) {
   @mode = chosen
   @game = Game(chosen == :solo)
   @aims = [first_aim, first_aim]
+  @tossed_aims = @aims
   @last_tosses = [none, none]
   @news = first_news
+  saved.keep_game(checkpoint_now())
 }
 
 pub fn start_next_round() {
@@ -73,6 +103,7 @@ pub fn start_next_round() {
   @game.start_next_round()
   @last_tosses = [none, none]
   @news = "{@mode.possessive_of(@game.next_thrower())} toss opens round {@round_number}."
+  saved.keep_game(checkpoint_now())
 }
 
 // The next toss can be aimed while the last is still settling.
@@ -88,15 +119,22 @@ pub fn nudge_aim(degrees: Int = 0, power: Int = 0, tumble: Int = 0) {
 
 pub fn toss() {
   if not @can_toss { return }
+  @tossed_aims[Int(@aimer)] = @aim
   @last_tosses[Int(@aimer)] = @aim
   launch(@aim)
 }
 
+// A toss counts once it leaves the hand, so it's kept before anyone can see how it goes.
 fn launch(chosen: Aim) {
+  saved.keep_game(checkpoint_now(toss: chosen))
+  fly(chosen)
+  sound.play(:whoosh)
+}
+
+fn fly(chosen: Aim) {
   @game.toss(chosen)
   @news = ""
   @listener = cues.Listener()
-  sound.play(:whoosh)
 }
 
 // Robin takes long enough for the last toss to be read about, and shows its aim meanwhile.
@@ -139,4 +177,5 @@ fn end_toss(scores_before: [Score]) {
   }
 
   if @phase == :game_over { saved.record_score(@mode, @banked.gold) }
+  saved.update_game(checkpoint_now())
 }
