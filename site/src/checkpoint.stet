@@ -15,6 +15,7 @@ const most_coils = 5
 
 pub data Checkpoint {
   mode: Mode,
+  rivals_seed: u32,
 
   // The game as it last stood still, and any toss that has left the hand since.
   game: Game,

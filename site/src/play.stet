@@ -1,5 +1,4 @@
 // The game that's being played, and what the player can do to it.
-import random
 import ./art/director
 import ./checkpoint { Checkpoint }
 import ./cues
@@ -31,6 +30,7 @@ var aims = [first_aim, first_aim]
 var tossed_aims = [first_aim, first_aim]
 var last_tosses: [Aim?; 2] = [none, none]
 pub var rivals_aim = first_aim
+var rivals_seed = new_seed()
 
 // Time that has passed, but is too short for a tick.
 var spare_seconds = 0.0
@@ -63,12 +63,14 @@ pub live aimer: Side = if @mode == :friends { @game.next_thrower() } else { :gol
 pub live aim = @aims[Int(@aimer)]
 pub live last_toss = @last_tosses[Int(@aimer)]
 
+fn new_seed() -> u32 { u32(Random.below(1_000_000_000)) }
+
 task restore_game {
   match saved.find_game() {
     :nothing => {}
     :damaged => @news = "The last game couldn’t be restored, so this is a new one."
     :game(kept) => {
-      (@mode, @game, @news) = (kept.mode, kept.game, kept.news)
+      (@mode, @rivals_seed, @game, @news) = (kept.mode, kept.rivals_seed, kept.game, kept.news)
       (@aims, @tossed_aims, @last_tosses) = (kept.aims, kept.aims, kept.last_tosses)
 
       // The physics has no chance in it, so this ends as it would have.
@@ -80,6 +82,7 @@ task restore_game {
 fn checkpoint_now(toss: Aim? = none) -> Checkpoint {
   Checkpoint {
     mode: @mode,
+    rivals_seed: @rivals_seed,
     game: @game,
     toss,
     news: @news,
@@ -90,6 +93,7 @@ fn checkpoint_now(toss: Aim? = none) -> Checkpoint {
 
 pub fn start_game(chosen: Mode) {
   @mode = chosen
+  @rivals_seed = new_seed()
   @game = Game(chosen == :solo)
   @aims = [first_aim, first_aim]
   @tossed_aims = @aims
@@ -141,8 +145,7 @@ fn fly(chosen: Aim) {
 task play_for_rival {
   run while @is_rivals_turn
 
-  var rng = random.new(Random.below(1_000_000_000))
-  chosen = rival.choose(@game, edit rng)
+  chosen = rival.next_aim(@game, @rivals_seed)
   @rivals_aim = chosen
   await sleep(3s)
   launch(chosen)

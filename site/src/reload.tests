@@ -1,4 +1,4 @@
-import test_tabs { BrowserTab, becomes_true, css, wait }
+import test_tabs { BrowserTab, becomes_true, css, open_blank_tab, wait }
 import ./page_helpers {
   can_toss, color_of, is_snake, news, open_game, set_aim, shows_snake_near, sliders, toss,
 }
@@ -62,6 +62,40 @@ test "a toss comes to rest as it would have, however often its flight is reloade
   expect news(tab) == "Gold’s snake scores 4: 1 for the branch, and 3 coils."
   expect tab.texts(css(".at-stake")) == ["+4 at stake"] and tab.texts(css(".up h2")) == ["Berry"]
   expect tab.count(css(".thrown")) == 1 and shows_snake_near(tab, point(492.0, 243.0))
+}
+
+// The dots of the guide, where it crosses the sky between the thrower and the tree.
+fn guide_seen(tab: BrowserTab) -> List<Bool> {
+  wait(300ms)
+  List.filled_by(4, x => 200.0 + F64(x) * 4.0).flat_map(x => {
+    List.filled_by(70, y => color_of(tab, point(x, 180.0 + F64(y) * 3.0)).b == 255)
+  })
+}
+
+test "Robin tosses once, with the aim that was shown, whenever the page is reloaded" {
+  set_time_limit(120s)
+  tab = open_game(mode: "Against Robin")
+  toss(tab, 45, 26, 8)
+  shown = guide_seen(tab)
+  expect shown.has(true) and tab.texts(css(".up h2")) == ["Robin"]
+
+  // This is the same game in a browser of its own, where it's never reloaded.
+  undisturbed = open_blank_tab(browser: "other")
+  undisturbed.set_frame_rate(10)
+  for key in tab.stored_keys(:local) { undisturbed.store(:local, key, tab.stored(:local, key)) }
+  undisturbed.visit("/")
+
+  for _ in 0..2 {
+    tab.reload()
+    expect guide_seen(tab) == shown
+  }
+
+  expect becomes_true(4s, () => news(tab) == "")
+  tab.reload()
+  expect becomes_true(20s, () => can_toss(tab) and can_toss(undisturbed))
+  wait(4s)
+  expect tab.count(css(".berry .thrown")) == 1 and news(tab).starts_with("Robin’s snake")
+  expect tab.screen() == undisturbed.screen() and sliders(tab) == "45 26 8"
 }
 
 test "a final result is shown again, until Play again replaces the kept game" {

@@ -6,6 +6,14 @@ import ./game { Game }
 import ./physics/aim { Aim, Degrees, hand }
 import ./rules/perch { Branch }
 import ./rules/plane { distance }
+import ./rules/scorecard { tosses_per_round }
+
+// Robin's luck for a whole game comes from its seed, so no reload can give it another try.
+pub fn next_aim(game: Game, seed: u32) -> Aim {
+  tosses_made = game.card.rounds.size * tosses_per_round + game.throwers.size
+  var rng = random.new(Int(seed) + tosses_made)
+  choose(game, edit rng)
+}
 
 pub fn choose(game: Game, edit rng: Rng) -> Aim {
   appeals = List.filled_by(game.yard.branches.size, i => appeal(game, i))

@@ -28,6 +28,17 @@ test "Robin goes after the other side's snakes, and spares its own" {
   expect appeal(game, 0) > 1.0 and appeal(game, 1) == 2.0 and appeal(game, 2) < 3.0
 }
 
+test "Robin's luck changes from toss to toss, and from game to game" {
+  var game = Game(false), aims = Set<Aim>()
+  for _ in 0..5 {
+    for seed in [u32(0), 1000] { _ = aims.add(next_aim(game, seed)) }
+    game.toss(Aim { degrees: 15, power: 0, tumble: 0 })
+    while game.phase == :moving { game.tick() }
+  }
+
+  expect aims.size == 10
+}
+
 // This also plays the physics through more tangles than the other tests do. Seeds 12 and 13 once
 // left a loop spinning for ever, and 169 wedged a snake so that it couldn't move.
 test "when Robin plays itself, every toss settles, and most of them score" {
