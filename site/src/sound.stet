@@ -3,11 +3,12 @@ import browser
 import ./cues { Cue }
 import ./saved
 
-// A browser allows sound only after a click or a key press, so this is made at the first toss.
+// A browser allows sound only after a click or a key press, so this is made at the first sound
+// after one.
 var audio: AudioContext? = none
 
 pub fn play(cue: Cue) {
-  if saved.is_muted { return }
+  if saved.is_muted or is_too_soon() { return }
   match cue {
     :whoosh => tone(180.0, 520.0, 0.25, loudness: 0.05)
     :knock => tone(420.0, 160.0, 0.1, loudness: 0.3)
@@ -16,6 +17,12 @@ pub fn play(cue: Cue) {
     :gain => for i, pitch in [523.25, 659.25, 783.99] { note(pitch, F64(i) * 0.09) }
     :loss => tone(330.0, 165.0, 0.45, loudness: 0.12)
   }
+}
+
+// A game that's restored can move before anyone has touched the page. The browser would hold its
+// sounds back, and then play them all at once.
+fn is_too_soon() -> Bool {
+  navigator.supports("userActivation") and not navigator.user_activation.has_been_active
 }
 
 fn note(pitch: F64, delay: F64) { tone(pitch, pitch, 0.4, delay: delay) }
