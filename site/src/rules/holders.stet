@@ -43,7 +43,7 @@ fn Lifts.holder(self, passed_over: [Size]) -> Holder {
   holder
 }
 
-fn Lifts.given_by(self, holder: Holder) -> F64 {
+spec fn Lifts.given_by(self, holder: Holder) -> F64 {
   match holder {
     :lawn => @lawn
     :branch(i) => @branches.get(i) else 0.0
@@ -79,12 +79,17 @@ fn greatest_lifters(lifts: [Lifts], known: [Holder?]) -> List<Holder> {
   List.filled_by(lifts.size, i => known[i] else lifts[i].holder([]))
 }
 
-// A ring is broken at the snake that a branch lifts most, or else at the one that anything firm
-// does. Failing that, it's borne by a snake that seems to hang from it, so that one goes first.
+// A ring is broken at the snake that a branch lifts most, or else at the one that's lifted most by
+// anything that isn't `loose`. Failing that, it's borne by a snake that seems to hang from it, so
+// that one gets a new holder first.
 fn Lifts.rank(self, is_in_ring: Bool, loose: [Size]) -> (Int, F64) {
   by_branch = @branches.max() else 0.0
   if is_in_ring and by_branch > 0.0 { return (2, by_branch) }
-  firm = @given_by(@holder(loose))
+  var firm = max(@lawn, by_branch)
+  for i, lift in @snakes {
+    if not loose.has(i) { firm = max(firm, lift) }
+  }
+
   (if is_in_ring and firm > 0.0 { 1 } else { 0 }, firm)
 }
 
