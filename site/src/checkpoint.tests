@@ -4,7 +4,13 @@ import ./rival
 const low_coil = Aim { degrees: 45, power: 26, tumble: 8 }
 
 fn checkpoint_of(game: Game) -> Checkpoint {
-  Checkpoint { mode: :friends, rivals_seed: 1, game, news: "Gold’s toss.", aims: [low_coil, Aim {}] }
+  Checkpoint {
+    mode: :friends,
+    rivals_seed: 1,
+    game,
+    news: "Gold’s toss.",
+    aims: [low_coil, Aim {}],
+  }
 }
 
 fn play(edit game: Game, aim: Aim) {

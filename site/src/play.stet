@@ -24,8 +24,8 @@ pub var mode = Mode.rival
 pub var game = Game(false)
 pub var news: Text = first_news
 
-// Each side keeps its own aim, to improve on at its next turn. A reload goes back to the aim that it
-// last tossed with, and its last toss at this perch is shown as a trail.
+// Each side keeps its own aim, to improve on at its next turn. A reload goes back to the aim that
+// it last tossed with, and its last toss at this perch is shown as a trail.
 var aims = [first_aim, first_aim]
 var tossed_aims = [first_aim, first_aim]
 var last_tosses: [Aim?; 2] = [none, none]
