@@ -56,7 +56,7 @@ fn Checkpoint.is_playable(self) -> Bool {
 }
 
 fn is_within_reach(round: Tally, perch: Perch) -> Bool {
-  perch.branches()
+  perch.original_branches()
     .any(branch => round.gold <= tosses_per_round * (branch.worth + most_coils) - round.berry)
 }
 

@@ -2,7 +2,7 @@ import ./physics/aim { Aim }
 import ./rules/perch { Perch }
 
 fn heard(aim: Aim) -> List<Cue> {
-  var yard = Yard(Perch.apple.branches()), listener = Listener(), cues = List<Cue>()
+  var yard = Yard(Perch.apple.original_branches()), listener = Listener(), cues = List<Cue>()
   yard.toss(aim)
   while not yard.is_at_rest() {
     yard.tick()

@@ -12,14 +12,14 @@ pub Phase is Json
 pub type Game {
   pub readonly card: Scorecard,
   pub readonly perch: Perch = :apple,
-  pub readonly yard: Yard = Yard(Perch.apple.branches()),
+  pub readonly yard: Yard = Yard(Perch.apple.original_branches()),
   pub readonly phase: Phase = :aiming,
 
   // Who threw each snake in the yard.
   pub readonly throwers: List<Side> = [],
 }
   // The snakes meet the branches of the perch that's shown.
-  claim @yard.branches == @perch.branches()
+  claim @yard.branches == @perch.original_branches()
   // The players wait only while a snake is moving, and no toss takes more than 24 seconds.
   claim (@phase == :moving) == not @yard.is_at_rest()
   claim if @phase == :moving { 0 <= @yard.ticks_since_toss < 24 * ticks_per_second }
@@ -104,7 +104,7 @@ pub fn Game.start_next_round(edit self) {
 
   if @phase != :round_over { return }
   @perch = Perch.all[@card.rounds.size]
-  @yard = Yard(@perch.branches())
+  @yard = Yard(@perch.original_branches())
   @throwers = []
   @phase = :aiming
 }

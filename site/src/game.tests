@@ -51,7 +51,7 @@ test "a game is three rounds on three perches, and takes no toss or new round ou
   for perch in Perch.all {
     game.toss(miss)
     game.start_next_round()
-    expect game.perch == perch and game.yard.branches == perch.branches()
+    expect game.perch == perch and game.yard.branches == perch.original_branches()
     play(edit game, [miss; 9])
     expect game.yard.snakes.size == 6
     game.start_next_round()

@@ -10,7 +10,7 @@ with test_tabs
 // Which points round the apple tree's branches have a snake on them.
 fn snakes_seen(tab: BrowserTab) -> List<Bool> {
   wait(300ms)
-  Perch.apple.branches().flat_map(branch => List.filled_by(64, i => {
+  Perch.apple.original_branches().flat_map(branch => List.filled_by(64, i => {
     is_snake(color_of(tab, branch.center + point(F64(i % 8 * 5 - 20), F64(i / 8 * 5 - 25))))
   }))
 }

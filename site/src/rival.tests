@@ -1,16 +1,49 @@
+import ./gardens { branches_in }
 import ./physics/rope { head, tail }
+import ./physics/yard { Yard }
+import ./rules/coils { complete_coils }
 import ./rules/perch { Perch }
 
-test "Robin's best toss reaches each branch of each perch, side on" {
-  for perch in Perch.all {
-    for target in perch.branches() {
-      aim = aim_at(target, perch.branches())
+test "Robin's best toss reaches each branch of each perch in each garden, side on" {
+  set_time_limit(120s)
+  perch = each(Perch.all)
+  for garden in 1..=100 {
+    branches = branches_in(garden, perch)
+    for target in branches {
+      aim = aim_at(target, branches)
       seconds = seconds_to(aim, target)
       expect miss(aim, target) < 10.0
       pose = aim.pose_after(seconds)
       course = (aim.center_after(seconds + 0.01) - aim.center_after(seconds)).normalize_or_zero()
       expect (pose[head] - pose[tail]).normalize_or_zero().dot(course).abs() < 0.3
     }
+  }
+}
+
+fn wins(aim: Aim, branches: [Branch], target: Size) -> Bool {
+  var yard = Yard(branches)
+  yard.toss(aim)
+  while not yard.is_at_rest() { yard.tick() }
+  yard.scores[0].branch == target
+    and complete_coils(yard.snakes[0].body.beads, [branches[target]]) > 0
+}
+
+// Tries arcs through the branch, side on at first, and then with other tumbles.
+fn can_be_won(branches: [Branch], target: Size) -> Bool {
+  angles: List<Degrees> = [48, 60, 36, 66, 54, 42, 30, 70]
+  [0, -2, 2, -4, 4, -8, 8, -12, 12].any(more => angles.any(degrees => {
+    arc = arc_through(branches[target], degrees)
+    aim = side_on(arc, seconds_to(arc, branches[target]))
+    wins(Aim { ..aim, tumble: min(aim.tumble + more, 24) }, branches, target)
+  }))
+}
+
+test "every branch of each empty tree in every garden can be won" {
+  set_time_limit(300s)
+  perch = each(Perch.all)
+  for garden in 1..=100 {
+    branches = branches_in(garden, perch)
+    for target in 0..branches.size { expect can_be_won(branches, target) }
   }
 }
 

@@ -28,7 +28,7 @@ pub view Stage() {
 }
 
 fn worths() -> Text {
-  play.perch.branches().map(branch => "{branch.worth}").join(", ")
+  play.perch.original_branches().map(branch => "{branch.worth}").join(", ")
 }
 
 fn animate(canvas: HTMLCanvasElement) {

@@ -47,7 +47,7 @@ pub fn expect_a_true_picture(yard: Yard) {
 }
 
 test "no link is drawn over 3% too long, as snakes coil, bite and lie on each other" {
-  var yard = Yard(Perch.apple.branches())
+  var yard = Yard(Perch.apple.original_branches())
   for aim in [
     Aim { degrees: 45, power: 26, tumble: 8 },
     Aim { degrees: 55, power: 66, tumble: 8 },
@@ -68,7 +68,7 @@ test "no link is drawn over 3% too long, as snakes coil, bite and lie on each ot
 }
 
 test "two snakes that have bitten each other are both seen to hold on" {
-  var yard = Yard(Perch.apple.branches())
+  var yard = Yard(Perch.apple.original_branches())
   for aim in [
     Aim { degrees: 42, power: 60, tumble: 6 },
     Aim { degrees: 42, power: 56, tumble: 4 },

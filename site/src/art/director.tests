@@ -2,7 +2,7 @@ import ../physics/aim { Aim }
 import ../rules/perch { Perch }
 
 fn just_landed(aim: Aim) -> Yard {
-  var yard = Yard(Perch.apple.branches())
+  var yard = Yard(Perch.apple.original_branches())
   yard.toss(aim)
   expect pace(yard) == 1.0 and shot_of_latest_toss(yard) == whole_garden
   while (yard.seconds_since_landing() else 0.0) < 0.4 { yard.tick() }

@@ -37,7 +37,10 @@ pub fn draw_behind(pen: Pen, perch: Perch, seconds: F64) {
   trunk = trunk_of(perch)
   brush.oval(pen, trunk.from - point(20.0, 0.0), point(170.0, 13.0), "#3d521c26")
   foliage.draw_crown(pen, perch, seconds)
-  for branch in perch.branches() { draw_bough(pen, trunk, branch) }
+  for branch in perch.original_branches() {
+    draw_limb(pen, bough_of(trunk, branch), 11.0, branch.radius)
+  }
+
   for side in [-1.0, 1.0] { draw_root_and_twig(pen, trunk, side) }
   draw_limb(pen, trunk, 23.0, 2.5)
   foliage.draw_falling_leaves(pen, perch, seconds)
@@ -46,7 +49,7 @@ pub fn draw_behind(pen: Pen, perch: Perch, seconds: F64) {
 // Where a bough turns into its rung.
 fn elbow_of(branch: Branch) -> Point { branch.center - nearer * rung_reach }
 
-fn draw_bough(pen: Pen, trunk: Curve, branch: Branch) {
+fn bough_of(trunk: Curve, branch: Branch) -> Curve {
   elbow = elbow_of(branch)
   fork = trunk.at((elbow.y - 130.0) / trunk_height)
 
@@ -57,7 +60,7 @@ fn draw_bough(pen: Pen, trunk: Curve, branch: Branch) {
     point(elbow.x + 45.0, elbow.y - 30.0)
   }
 
-  draw_limb(pen, Curve { from: fork, past, to: elbow }, 11.0, branch.radius)
+  Curve { from: fork, past, to: elbow }
 }
 
 fn draw_root_and_twig(pen: Pen, trunk: Curve, side: F64) {

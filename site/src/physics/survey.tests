@@ -3,6 +3,7 @@
 import random { Rng }
 import ../art/depth { expect_a_true_picture }
 import ../art/tags { expect_clear_tags }
+import ../gardens { branches_in }
 import ../rules/body { link_count, link_length }
 import ../rules/perch { Perch }
 import ../rules/plane { Point, distance }
@@ -65,12 +66,14 @@ fn expect_true_rest(yard: Yard) {
   expect furthest_move(yard.snakes, later.snakes) < link_length
 }
 
+// The first run stays in garden 1, and the second plays a round in every garden.
 test "of 600 tosses at each perch, all are scored fairly, and one at most has a move refused" {
   set_time_limit(300s)
+  is_touring = each(false, true)
   perch = each(Perch.all)
   var rng = random.new(Int(perch)), refused_moves = 0, long_tosses = 0, hangers = 0
-  for _ in 0..100 {
-    var yard = Yard(perch.branches())
+  for garden in 1..=100 {
+    var yard = Yard(branches_in(if is_touring { garden } else { 1 }, perch))
     for _ in 0..6 {
       yard.toss(random_aim(edit rng))
       while not yard.is_at_rest() { yard.tick() }

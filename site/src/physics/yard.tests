@@ -13,7 +13,7 @@ fn play(edit yard: Yard, next: Aim) {
 }
 
 fn after(perch: Perch, aims: [Aim]) -> Yard {
-  var yard = Yard(perch.branches())
+  var yard = Yard(perch.original_branches())
   for next in aims { play(edit yard, next) }
   yard
 }
@@ -164,7 +164,7 @@ test "a snake that lies flat on the lawn scores nothing, even on top of one that
 
 // Scores snakes that are in the air, and have come to rest with these lifts.
 fn scores_with(lifts: [Lifts]) -> List<Score> {
-  var yard = Yard(Perch.apple.branches())
+  var yard = Yard(Perch.apple.original_branches())
   yard.snakes = lifts.map(own => Snake { ..Snake.thrown(Aim {}, yard.branches), lifts: own })
   yard.come_to_rest()
   yard.scores
@@ -273,7 +273,7 @@ const swingers: List<List<Aim>> = [
 ]
 
 test "snakes are scored only once they've stopped moving" {
-  var yard = Yard(Perch.apple.branches())
+  var yard = Yard(Perch.apple.original_branches())
   for next in each(swingers) {
     var earlier = copy yard
     play(edit yard, next)
@@ -364,7 +364,7 @@ test "a toss ends within 24 seconds, even if its snake is kept flying to and fro
 }
 
 test "a snake whose move is refused stays where it was, and then carries on" {
-  var yard = Yard(Perch.apple.branches())
+  var yard = Yard(Perch.apple.original_branches())
   yard.toss(toss(80, 0, 8))
   for _ in 0..100 { yard.tick() }
   pose = copy yard.snakes[0].body
@@ -415,12 +415,12 @@ fn expect_a_clean_toss(edit yard: Yard, next: Aim) {
 }
 
 test "the wildest tosses come cleanly to rest" {
-  var yard = Yard(Perch.oak.branches())
+  var yard = Yard(Perch.oak.original_branches())
   expect_a_clean_toss(edit yard, toss(each(15, 80), each(0, 100), each(-24, 24)))
 }
 
 test "six snakes tossed at one spot come cleanly to rest" {
   set_time_limit(120s)
-  var yard = Yard(each(Perch.apple, Perch.willow, Perch.oak).branches())
+  var yard = Yard(each(Perch.apple, Perch.willow, Perch.oak).original_branches())
   for i in 0..6 { expect_a_clean_toss(edit yard, toss(55, 55 + i, 6 - i)) }
 }

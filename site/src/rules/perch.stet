@@ -18,8 +18,9 @@ pub table Perch | title: Str {
 
 pub Perch is Json
 
-// The branches that are harder to reach are worth more. They're thinner too, and take more coils.
-pub fn Perch.branches(self) -> List<Branch> {
+// Garden 1's. The branches that are harder to reach are worth more. They're thinner too, and take
+// more coils.
+pub fn Perch.original_branches(self) -> List<Branch> {
   match self {
     :apple => [
       branch(490.0, 235.0, 1),

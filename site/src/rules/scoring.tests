@@ -3,7 +3,7 @@ import ./perch { Perch }
 // The apple tree's branches are worth 1, 2 and 3.
 fn points_of(snakes: [(Holder, u8)]) -> List<Int> {
   resting = snakes.map(((holder, coils)) => Resting { holder, coils })
-  scores(resting, Perch.apple.branches()).map(score => score.points())
+  scores(resting, Perch.apple.original_branches()).map(score => score.points())
 }
 
 expect points_of([]).is_empty()

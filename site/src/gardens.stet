@@ -1,0 +1,27 @@
+// The hundred gardens. Each has garden 1's branches in other places, which gardens.txt lists.
+// Links, best scores and kept games all go by a garden's number, so those places must never change.
+import ./rules/perch { Branch, Perch }
+import ./rules/plane { Point, point }
+
+pub const garden_count = 100
+pub type Garden = Int where 1 <= it <= garden_count
+
+// A line has a garden's number, from 2 up, and then the centers of each perch's branches, from the
+// poorest to the richest.
+const listing: Str = embed "gardens.txt"
+const centers = listing.lines().map(line => line.split('|').list()[1..].map(read_centers))
+
+fn read_centers(tree: Str) -> List<Point> {
+  tree.words().list().map(pair => {
+    [x, y] = pair.split(',').list().filter_map(part => part.to_float()) else panic("it isn't x,y")
+    point(x, y)
+  })
+}
+
+pub fn branches_in(garden: Garden, perch: Perch) -> List<Branch> {
+  originals = perch.original_branches()
+  if garden == 1 { return originals }
+  List.filled_by(originals.size, i => {
+    Branch { ..originals[i], center: centers[garden - 2][Int(perch)][i] }
+  })
+}
