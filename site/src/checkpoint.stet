@@ -3,11 +3,12 @@
 import crc { crc32 }
 import json { Json }
 import ./game { Game }
+import ./gardens { branches_in }
 import ./mode { Mode }
 import ./physics/aim { Aim }
 import ./physics/snake { Snake }
 import ./rules/body { bead_count }
-import ./rules/perch { Perch }
+import ./rules/perch { Branch, Perch }
 import ./rules/scorecard { Tally, tosses_per_round }
 
 // Pulled tight round the thinnest branch, a snake is long enough for five and a half turns.
@@ -51,13 +52,14 @@ fn Checkpoint.is_playable(self) -> Bool {
     and (@toss is none or @game.phase == :aiming)
     and card.is_solo == (@mode == :solo)
     and @game.yard.snakes.all(has_every_bead)
-    and (every i, round in card.rounds { is_within_reach(round, Perch.all[i]) })
+    and (every i, round in card.rounds {
+      is_within_reach(round, branches_in(@game.garden, Perch.all[i]))
+    })
     and card.banked().leader() != card.starter.other()
 }
 
-fn is_within_reach(round: Tally, perch: Perch) -> Bool {
-  perch.original_branches()
-    .any(branch => round.gold <= tosses_per_round * (branch.worth + most_coils) - round.berry)
+fn is_within_reach(round: Tally, branches: [Branch]) -> Bool {
+  branches.any(branch => round.gold <= tosses_per_round * (branch.worth + most_coils) - round.berry)
 }
 
 fn has_every_bead(snake: Snake) -> Bool {

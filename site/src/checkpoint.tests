@@ -1,4 +1,5 @@
 import random
+import ./gardens { Garden }
 import ./rival
 
 const low_coil = Aim { degrees: 45, power: 26, tumble: 8 }
@@ -21,8 +22,9 @@ fn play(edit game: Game, aim: Aim) {
 // Robin aims at the other side's snakes, so these games are full of tangles, bites and falls.
 test "a game that's read back before every step goes exactly as one that never is" {
   set_time_limit(180s)
-  var rng = random.new(each(0..8))
-  var game = Game(false), reloaded = Game(false)
+  seed = each(0..11)
+  garden: Garden = if seed < 8 { 1 } else { seed * 10 }
+  var rng = random.new(seed), game = Game(false, garden), reloaded = Game(false, garden)
   while game.phase != :game_over {
     if game.phase == :round_over {
       game.start_next_round()
@@ -34,6 +36,7 @@ test "a game that's read back before every step goes exactly as one that never i
     }
 
     reloaded = read(write(checkpoint_of(reloaded)))?.game else panic("a true game was refused")
+    expect reloaded.garden == garden
     expect reloaded.card == game.card and reloaded.phase == game.phase
     expect reloaded.throwers == game.throwers and reloaded.yard.scores == game.yard.scores
     for i, snake in game.yard.snakes {
@@ -45,7 +48,7 @@ test "a game that's read back before every step goes exactly as one that never i
 
 // Gold has banked 4 at the apple tree. At the willow, Berry's snake hangs from Gold's by its jaws.
 fn sample() -> Text {
-  var game = Game(false)
+  var game = Game(false, 1)
   play(edit game, low_coil)
   for _ in 0..5 { play(edit game, Aim { degrees: 15, power: 0, tumble: 0 }) }
   game.start_next_round()
@@ -70,6 +73,9 @@ test "a game that breaks the rules is refused, even with the right checksum" {
   origin = `{"x":0,"y":0}`
   for (honest, forged) in [
     (`"mode":"friends"`, `"mode":"solo"`),
+    (`"garden":1`, `"garden":2`),
+    (`"garden":1`, `"garden":0`),
+    (`"garden":1`, `"garden":101`),
     (`"perch":"willow"`, `"perch":"oak"`),
     (`"phase":"aiming"`, `"phase":"round_over"`),
     (`"gold":4`, `"gold":49`),
@@ -95,10 +101,24 @@ test "a game that breaks the rules is refused, even with the right checksum" {
 }
 
 test "a game is refused in the middle of a toss, or with a toss after its round's last" {
-  var game = Game(false)
+  var game = Game(false, 1)
   game.toss(low_coil)
   expect read(write(checkpoint_of(game))) is none
   for _ in 0..6 { play(edit game, Aim { degrees: 15, power: 0, tumble: 0 }) }
   expect read(write(checkpoint_of(game))) is not none
   expect read(write(Checkpoint { ..checkpoint_of(game), toss: low_coil })) is none
+}
+
+// The page wrote this before there were gardens, after 54 58 6, 42 66 8 and 45 26 8 for two
+// players.
+pub const game_before_gardens: Str = embed "golden/game_before_gardens.txt"
+
+test "a game that was kept before there were gardens goes on in garden 1" {
+  var game = read(game_before_gardens)?.game else panic("it was refused")
+  expect game.garden == 1 and game.at_stake() == Tally { gold: 8, berry: 4 }
+  for (degrees, power, tumble) in [(45, 30, 0), (55, 60, 5), (54, 58, 6)] {
+    play(edit game, Aim { degrees, power, tumble })
+  }
+
+  expect game.card.rounds == [Tally { gold: 11, berry: 9 }]
 }

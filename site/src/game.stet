@@ -1,5 +1,6 @@
-// A whole game: three rounds, each on a perch of its own.
+// A whole game in one garden: three rounds, each on a perch of its own.
 import json { Json }
+import ./gardens { Garden, branches_in }
 import ./physics/aim { Aim }
 import ./physics/snake { moved_safely, one_was_thrown }
 import ./physics/yard { Yard, ticks_per_second }
@@ -11,6 +12,9 @@ pub Phase is Json
 
 pub type Game {
   pub readonly card: Scorecard,
+
+  // A game that was kept before there were gardens doesn't name one.
+  pub readonly garden: Garden = 1,
   pub readonly perch: Perch = :apple,
   pub readonly yard: Yard = Yard(Perch.apple.original_branches()),
   pub readonly phase: Phase = :aiming,
@@ -18,8 +22,8 @@ pub type Game {
   // Who threw each snake in the yard.
   pub readonly throwers: List<Side> = [],
 }
-  // The snakes meet the branches of the perch that's shown.
-  claim @yard.branches == @perch.original_branches()
+  // The snakes meet the branches of the perch that's shown, in the game's own garden.
+  claim @yard.branches == branches_in(@garden, @perch)
   // The players wait only while a snake is moving, and no toss takes more than 24 seconds.
   claim (@phase == :moving) == not @yard.is_at_rest()
   claim if @phase == :moving { 0 <= @yard.ticks_since_toss < 24 * ticks_per_second }
@@ -44,7 +48,11 @@ pub type Game {
 
 pub Game is Json
 
-pub fn Game.new(is_solo: Bool) -> Game { Game { card: Scorecard(is_solo) } }
+pub fn Game.new(is_solo: Bool, garden: Garden) -> Game {
+  claim result.garden == garden
+
+  Game { card: Scorecard(is_solo), garden, yard: Yard(branches_in(garden, :apple)) }
+}
 
 pub fn Game.round_number(self) -> Int { Int(@perch) + 1 }
 
@@ -62,7 +70,7 @@ pub fn Game.at_stake(self) -> Tally {
 pub fn Game.toss(edit self, aim: Aim) {
   claim if old @phase != :aiming { identical(self, old self) }
   claim if old @phase == :aiming { one_was_thrown(old @yard.snakes, @yard.snakes) }
-  claim identical(@card, old @card) and @perch == old @perch
+  claim identical(@card, old @card) and @perch == old @perch and @garden == old @garden
 
   if @phase != :aiming { return }
   @throwers.push(@next_thrower())
@@ -75,6 +83,7 @@ pub fn Game.tick(edit self) {
   claim if old @phase != :moving { identical(self, old self) }
   claim if old @phase == :moving { @yard.ticks_since_toss == old @yard.ticks_since_toss + 1 }
   claim moved_safely(old @yard.snakes, @yard.snakes) and @perch == old @perch
+  claim @garden == old @garden
 
   // No score is safe until the round ends, which is when the last snake and all the rest are still.
   claim if old @phase == :moving and @yard.is_at_rest() and @throwers.size >= tosses_per_round {
@@ -97,14 +106,14 @@ pub fn Game.tick(edit self) {
 
 // Does nothing unless a round has just ended, and there's another to play.
 pub fn Game.start_next_round(edit self) {
-  claim identical(@card, old @card)
+  claim identical(@card, old @card) and @garden == old @garden
 
   // The perch never changes under a snake.
   claim if old @phase == :round_over { @yard.snakes.is_empty() } else { identical(self, old self) }
 
   if @phase != :round_over { return }
   @perch = Perch.all[@card.rounds.size]
-  @yard = Yard(@perch.original_branches())
+  @yard = Yard(branches_in(@garden, @perch))
   @throwers = []
   @phase = :aiming
 }

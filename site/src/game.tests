@@ -11,7 +11,7 @@ fn play(edit game: Game, aims: [Aim]) {
 }
 
 test "points are at stake until the sixth snake is still, and then they're banked" {
-  var game = Game(false)
+  var game = Game(false, 1)
   play(edit game, [low_coil, high_coil, miss, miss, miss])
   expect game.at_stake() == Tally { gold: 4, berry: 6 } and game.card.banked() == Tally {}
   play(edit game, [miss])
@@ -20,7 +20,7 @@ test "points are at stake until the sixth snake is still, and then they're banke
 }
 
 test "the last toss of a round can take away the points of the first" {
-  var game = Game(false)
+  var game = Game(false, 1)
   play(edit game, [Aim { degrees: 45, power: 26, tumble: -12 }, miss, miss, miss, miss])
   expect game.at_stake().gold == 1
   play(edit game, [Aim { degrees: 45, power: 20, tumble: 12 }])
@@ -33,7 +33,7 @@ test "the leader starts the next round, and level sides swap" {
     (miss, low_coil, Side.berry),
     (miss, miss, Side.berry),
   ] {
-    var game = Game(false)
+    var game = Game(false, 1)
     play(edit game, [first, second, miss, miss, miss, miss])
     game.start_next_round()
     expect game.next_thrower() == starter
@@ -41,17 +41,18 @@ test "the leader starts the next round, and level sides swap" {
 }
 
 test "someone who plays alone throws every snake" {
-  var game = Game(true)
+  var game = Game(true, 1)
   play(edit game, [low_coil, high_coil, miss, miss, miss, miss])
   expect game.card.banked() == Tally { gold: 10 }
 }
 
-test "a game is three rounds on three perches, and takes no toss or new round out of turn" {
-  var game = Game(false)
+test "a game is three rounds at its garden's perches, and takes no toss or new round out of turn" {
+  garden = each(1, 42, 100)
+  var game = Game(false, garden)
   for perch in Perch.all {
     game.toss(miss)
     game.start_next_round()
-    expect game.perch == perch and game.yard.branches == perch.original_branches()
+    expect game.perch == perch and game.yard.branches == branches_in(garden, perch)
     play(edit game, [miss; 9])
     expect game.yard.snakes.size == 6
     game.start_next_round()

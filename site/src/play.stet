@@ -21,7 +21,7 @@ const first_news =
   "Drag anywhere and let go to toss. Meet a branch side on, and the snake will coil."
 
 pub var mode = Mode.rival
-pub var game = Game(false)
+pub var game = Game(false, 1)
 pub var news: Text = first_news
 
 // Each side keeps its own aim, to improve on at its next turn. A reload goes back to the aim that
@@ -94,7 +94,7 @@ fn checkpoint_now(toss: Aim? = none) -> Checkpoint {
 pub fn start_game(chosen: Mode) {
   @mode = chosen
   @rivals_seed = new_seed()
-  @game = Game(chosen == :solo)
+  @game = Game(chosen == :solo, 1)
   @aims = [first_aim, first_aim]
   @tossed_aims = @aims
   @last_tosses = [none, none]

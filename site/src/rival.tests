@@ -48,7 +48,7 @@ test "every branch of each empty tree in every garden can be won" {
 }
 
 test "Robin goes after the other side's snakes, and spares its own" {
-  var game = Game(false)
+  var game = Game(false, 1)
   for aim in [
     Aim { degrees: 45, power: 26, tumble: 8 },
     Aim { degrees: 55, power: 66, tumble: 8 },
@@ -62,7 +62,7 @@ test "Robin goes after the other side's snakes, and spares its own" {
 }
 
 test "Robin's luck changes from toss to toss, and from game to game" {
-  var game = Game(false), aims = Set<Aim>()
+  var game = Game(false, 1), aims = Set<Aim>()
   for _ in 0..5 {
     for seed in [u32(0), 1000] { _ = aims.add(next_aim(game, seed)) }
     game.toss(Aim { degrees: 15, power: 0, tumble: 0 })
@@ -77,7 +77,7 @@ test "Robin's luck changes from toss to toss, and from game to game" {
 test "when Robin plays itself, every toss settles, and most of them score" {
   set_time_limit(120s)
   var rng = random.new(each(1, 12, 13, 169))
-  var game = Game(false), scoring = 0
+  var game = Game(false, 1), scoring = 0
   while game.phase != :game_over {
     game.start_next_round()
     game.toss(choose(game, edit rng))
@@ -92,4 +92,17 @@ test "when Robin plays itself, every toss settles, and most of them score" {
   }
 
   expect scoring > 9
+}
+
+test "in other gardens too, most of Robin's tosses score" {
+  set_time_limit(120s)
+  var rng = random.new(1), scoring = 0
+  for garden in 2..=100 {
+    var game = Game(false, garden)
+    game.toss(choose(game, edit rng))
+    while game.phase == :moving { game.tick() }
+    if game.at_stake().gold > 0 { scoring += 1 }
+  }
+
+  expect scoring > 66
 }

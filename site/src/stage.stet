@@ -28,7 +28,7 @@ pub view Stage() {
 }
 
 fn worths() -> Text {
-  play.perch.original_branches().map(branch => "{branch.worth}").join(", ")
+  play.game.yard.branches.map(branch => "{branch.worth}").join(", ")
 }
 
 fn animate(canvas: HTMLCanvasElement) {

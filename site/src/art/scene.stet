@@ -21,7 +21,7 @@ pub data Aiming { aim: Aim, last_toss: Aim? }
 pub fn draw(pen: Pen, frame: Frame, game: Game, placed: [Tag], aiming: Aiming?, seconds: F64) {
   brush.look_through(pen, frame)
   scenery.draw(pen, frame, game.perch, seconds)
-  tree.draw_behind(pen, game.perch, seconds)
+  tree.draw_behind(pen, game.perch, game.yard.branches, seconds)
   for branch in game.yard.branches { tree.draw_sign(pen, branch, frame.label_scale()) }
   if aiming?.last_toss is some(aim) { guide.draw_trail(pen, aim) }
   if aiming?.aim is some(aim) { guide.draw(pen, aim, game.next_thrower()) }

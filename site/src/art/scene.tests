@@ -13,7 +13,7 @@ const berry = TestColor { r: 221, g: 47, b: 127, a: 255 }
 // Makes the same five tosses on the page and in a Game, which says where to look on the page.
 fn busy_tree() -> (BrowserTab, Game) {
   tab = open_game()
-  var game = Game(false)
+  var game = Game(false, 1)
   for (degrees, power, tumble) in [
     (54, 58, 6), (42, 66, 8), (45, 26, 8), (45, 30, 0), (55, 60, 5),
   ] {

@@ -33,13 +33,11 @@ fn trunk_through(foot: F64, knee: F64, top: F64) -> Curve {
   Curve { from: point(foot, 14.0), past: point(knee, 280.0), to: point(top, trunk_height) }
 }
 
-pub fn draw_behind(pen: Pen, perch: Perch, seconds: F64) {
+pub fn draw_behind(pen: Pen, perch: Perch, branches: [Branch], seconds: F64) {
   trunk = trunk_of(perch)
   brush.oval(pen, trunk.from - point(20.0, 0.0), point(170.0, 13.0), "#3d521c26")
   foliage.draw_crown(pen, perch, seconds)
-  for branch in perch.original_branches() {
-    draw_limb(pen, bough_of(trunk, branch), 11.0, branch.radius)
-  }
+  for branch in branches { draw_limb(pen, bough_of(trunk, branch), 11.0, branch.radius) }
 
   for side in [-1.0, 1.0] { draw_root_and_twig(pen, trunk, side) }
   draw_limb(pen, trunk, 23.0, 2.5)
