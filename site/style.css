@@ -33,7 +33,7 @@ h1 { margin: 0; font-size: clamp(1rem, 4vw, 1.4rem); white-space: nowrap }
 
 hgroup { display: flex; flex: 1; flex-wrap: wrap; align-items: baseline; gap: 0 1rem; margin: 0 }
 
-.round { margin: 0; color: #bfe3b0; font-size: 0.9rem; white-space: nowrap }
+.progress { margin: 0; color: #bfe3b0; font-size: clamp(0.8rem, 4vw, 0.9rem); white-space: nowrap }
 
 .stage { position: relative; overflow: hidden; user-select: none }
 

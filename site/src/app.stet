@@ -23,9 +23,13 @@ view Page() {
     <header on.keydown={keys.keep_space(event)}>
       <hgroup>
         <h1>"Snakes over the Rungs"</h1>
-        <p class="round">
-          "Round {play.round_number} of {round_count}"
-          <span class="wide-only">" · {play.perch.title}"</span>
+        <p class="progress">
+          <span class="garden">"Garden {play.garden}"</span>
+          " · "
+          <span class="round">
+            "Round {play.round_number} of {round_count}"
+            <span class="wide-only">" · {play.perch.title}"</span>
+          </span>
         </p>
       </hgroup>
       <button class="ghost" aria-label="New game" on.click={@is_choosing_game = true}>
@@ -45,7 +49,9 @@ view Page() {
     </header>
     <div class="stage"><Stage/><Scoreboard/></div>
     <Controls/>
-    if @is_choosing_game { <NewGame on.close={close_dialog()}/> }
+    if @is_choosing_game {
+      <NewGame offered={play.garden} on.close={close_dialog()}/>
+    }
     if @shows_help { <Help on.close={close_dialog()}/> }
   </main>
 }

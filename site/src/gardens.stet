@@ -25,3 +25,12 @@ pub fn branches_in(garden: Garden, perch: Perch) -> List<Branch> {
     Branch { ..originals[i], center: centers[garden - 2][Int(perch)][i] }
   })
 }
+
+// Anything but the digits of a number from 1 to 100 names no garden.
+pub fn named(text: Str) -> Garden? { Garden.of(try text.parse_digits(10)) }
+
+pub fn all_except(unwanted: [Garden?]) -> List<Garden> {
+  claim every garden in result { not unwanted.has(garden) }
+
+  List<Garden>.filled_by(garden_count, i => i + 1).filter(garden => not unwanted.has(garden))
+}

@@ -68,3 +68,16 @@ test "no branch has moved since the gardens opened" {
 
   expect crc32(0, places).hex(8) == "099c4aa1"
 }
+
+test "only a whole number from 1 to 100 names a garden" {
+  for garden in 1..=100 { expect named("{garden}") == garden }
+  for text in [
+    "", "0", "101", "4.5", "-4", "+4", " 4", "4x", "oak", "1e1", "18446744073709551620",
+  ] {
+    expect named(text) is none
+  }
+}
+
+test "a surprise can be any garden but the unwanted" {
+  expect all_except([1, none, 50]) == List.filled_by(98, i => if i < 48 { i + 2 } else { i + 3 })
+}

@@ -1,5 +1,5 @@
 import test_tabs { becomes_true, css, wait }
-import ./page_helpers { can_toss, news, open_game, toss }
+import ./page_helpers { can_toss, heading, news, open_game, sliders, toss }
 
 with test_tabs
 
@@ -60,4 +60,58 @@ test "a whole game against Robin ends, and the best score is the player's own" {
   [yours, robins] = tab.texts(css(".banked")) else panic("there should be two cards")
   expect yours != "0" and yours != robins
   expect tab.texts(css(".best")) == ["Your best is {yours}."]
+}
+
+test "the field opens with the present garden, and a game starts in the one that's typed" {
+  tab = open_game(garden: 42)
+  expect heading(tab) == "Garden 42 / Round 1 of 3 · The Apple Tree / Gold / Berry"
+  tab.click("New game")
+  tab.type("Garden", "9")
+  tab.click("Cancel")
+  tab.click("New game")
+  expect tab.value("Garden") == "42"
+  tab.type("Garden", " 100 ")
+  tab.click("Solo")
+  expect heading(tab) == "Garden 100 / Round 1 of 3 · The Apple Tree / You"
+}
+
+test "nothing starts unless the field holds a whole number from 1 to 100" {
+  tab = open_game()
+  toss(tab, 45, 26, 8)
+  (screen, kept) = (tab.screen(), tab.stored(:local, "snakes-over-the-rungs/game"))
+  tab.click("New game")
+  expect not tab.is_visible("Pick a garden from 1 to 100.")
+  for typed in ["0", "101", "4.5", "", "oak"] {
+    tab.type("Garden", typed)
+    tab.click("Solo")
+    expect tab.is_visible("Pick a garden from 1 to 100.") and tab.is_focused("Garden")
+  }
+
+  tab.click("Cancel")
+  expect tab.screen() == screen and tab.stored(:local, "snakes-over-the-rungs/game") == kept
+}
+
+test "Surprise me fills in another garden each time, and starts nothing" {
+  tab = open_game(garden: 42)
+  tab.click("New game")
+  var seen: List<Text> = ["42"]
+  for _ in 0..20 {
+    tab.click("Surprise me")
+    expect tab.value("Garden") != "42" and tab.value("Garden") != seen.last()
+    seen.push(tab.value("Garden"))
+  }
+
+  expect Set.of(seen).size > 15 and tab.is_visible("Garden 42")
+  tab.click("Solo")
+  expect tab.is_visible("Garden {seen[20]}")
+}
+
+test "keys that are pressed on the field or on Surprise me neither aim nor toss" {
+  tab = open_game()
+  tab.click("New game")
+  for key in ["space", "a", "left", "up"] { tab.press_in("Garden", key) }
+  tab.press_in("Surprise me", "space")
+  expect gardens.named(tab.value("Garden")) is not none
+  tab.click("Cancel")
+  expect can_toss(tab) and sliders(tab) == "45 26 8"
 }

@@ -3,17 +3,32 @@ import test_tabs { BrowserTab, TestColor, becomes_true, css, open_blank_tab, wai
 import ./rules/plane { Point }
 
 // With less motion asked for, the camera stays on the whole garden, so `color_of` can find things.
-pub fn open_game(mode: Str = "Two players", has_touch_screen: Bool = false) -> BrowserTab {
-  tab = open_blank_tab()
+pub fn blank_tab(browser: Str = "tab") -> BrowserTab {
+  tab = open_blank_tab(browser: browser)
   tab.resize(1000, 860)
   tab.set_reduced_motion(true)
   tab.set_frame_rate(10)
+  tab
+}
+
+pub fn open_game(mode: Str = "Two players", has_touch_screen: Bool = false, garden: Int = 1) -> BrowserTab {
+  tab = blank_tab()
   if has_touch_screen { tab.add_touch_screen() }
   tab.visit("/")
+  start_game(tab, mode, garden)
+  tab
+}
+
+pub fn start_game(tab: BrowserTab, mode: Str, garden: Int) {
   tab.click("New game")
+  tab.type("Garden", "{garden}")
   tab.click(mode)
   wait(300ms)
-  tab
+}
+
+// The garden, the round and who is playing.
+pub fn heading(tab: BrowserTab) -> Text {
+  tab.texts(css(".garden, .round, .side-card h2")).join(" / ")
 }
 
 // The color that's drawn at a point of the garden. The canvas is 1000 pixels wide and tall enough

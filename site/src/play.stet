@@ -3,6 +3,7 @@ import ./art/director
 import ./checkpoint { Checkpoint }
 import ./cues
 import ./game { Game }
+import ./gardens { Garden }
 import ./mode { Mode }
 import ./physics/aim { Aim }
 import ./physics/yard { tick_seconds }
@@ -14,7 +15,7 @@ import ./rules/scoring { Score }
 import ./saved
 import ./sound
 
-// This one coils round the apple tree's lowest branch, so that a first toss shows what's possible.
+// This one coils round the lowest branch in garden 1, so that a first toss shows what's possible.
 const first_aim = Aim { degrees: 45, power: 26, tumble: 8 }
 
 const first_news =
@@ -38,6 +39,7 @@ pub var seconds_at_rest = F64.infinity()
 var listener = cues.Listener()
 
 pub live phase = @game.phase
+pub live garden = @game.garden
 pub live perch = @game.perch
 pub live round_number = @game.round_number()
 pub live rounds = @game.card.rounds
@@ -91,10 +93,10 @@ fn checkpoint_now(toss: Aim? = none) -> Checkpoint {
   }
 }
 
-pub fn start_game(chosen: Mode) {
+pub fn start_game(chosen: Mode, place: Garden) {
   @mode = chosen
   @rivals_seed = new_seed()
-  @game = Game(chosen == :solo, 1)
+  @game = Game(chosen == :solo, place)
   @aims = [first_aim, first_aim]
   @tossed_aims = @aims
   @last_tosses = [none, none]

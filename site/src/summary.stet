@@ -22,7 +22,9 @@ pub view Summary() {
     </ol>
     if @is_last {
       if saved.best_score(play.mode) is some(best) { <p class="best">"Your best is {best}."</p> }
-      <button class="primary" autofocus on.click={play.start_game(play.mode)}>"Play again"</button>
+      <button class="primary" autofocus on.click={play.start_game(play.mode, play.garden)}>
+        "Play again"
+      </button>
     } else {
       <button class="primary" autofocus on.click={play.start_next_round()}>"Next round"</button>
     }
