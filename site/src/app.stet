@@ -1,7 +1,9 @@
 import icons { Icon }
 import ./controls { Controls }
+import ./gardens { Garden }
 import ./help { Help }
 import ./keys
+import ./link
 import ./new_game { NewGame }
 import ./play
 import ./rules/scorecard { round_count }
@@ -10,12 +12,19 @@ import ./scoreboard { Scoreboard }
 import ./stage { Stage }
 
 view Page() {
-  var is_choosing_game = false
+  // While New game is open, this is the garden that it opened with.
+  var offered: Garden? = none
   var shows_help = false
+
+  task arrive {
+    linked = link.garden_named()
+    play.restore_game(linked)
+    if linked != play.garden { @offered = linked }
+  }
 
   // The focus goes to Toss, so that Space tosses, and doesn't open the dialog again.
   fn close_dialog() {
-    (@is_choosing_game, @shows_help) = (false, false)
+    (@offered, @shows_help) = (none, false)
     Window.focus("toss")
   }
 
@@ -32,7 +41,7 @@ view Page() {
           </span>
         </p>
       </hgroup>
-      <button class="ghost" aria-label="New game" on.click={@is_choosing_game = true}>
+      <button class="ghost" aria-label="New game" on.click={@offered = play.garden}>
         <Icon name={icons.rotate_ccw}/><span class="wide-only">"New game"</span>
       </button>
       <button class="ghost" aria-label="How to play" on.click={@shows_help = true}>
@@ -49,8 +58,8 @@ view Page() {
     </header>
     <div class="stage"><Stage/><Scoreboard/></div>
     <Controls/>
-    if @is_choosing_game {
-      <NewGame offered={play.garden} on.close={close_dialog()}/>
+    if @offered is some(offered) {
+      <NewGame offered={offered} on.close={close_dialog()}/>
     }
     if @shows_help { <Help on.close={close_dialog()}/> }
   </main>

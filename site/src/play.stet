@@ -4,6 +4,7 @@ import ./checkpoint { Checkpoint }
 import ./cues
 import ./game { Game }
 import ./gardens { Garden }
+import ./link
 import ./mode { Mode }
 import ./physics/aim { Aim }
 import ./physics/yard { tick_seconds }
@@ -67,7 +68,9 @@ pub live last_toss = @last_tosses[Int(@aimer)]
 
 fn new_seed() -> u32 { u32(Random.below(1_000_000_000)) }
 
-task restore_game {
+// A kept game goes on in its own garden, so a link alone never loses one.
+pub fn restore_game(linked: Garden?) {
+  @game = Game(false, linked else 1)
   match saved.find_game() {
     :nothing => {}
     :damaged => @news = "The last game couldn’t be restored, so this is a new one."
@@ -79,6 +82,8 @@ task restore_game {
       if kept.toss is some(chosen) { fly(chosen) }
     }
   }
+
+  link.show(@garden)
 }
 
 fn checkpoint_now(toss: Aim? = none) -> Checkpoint {
@@ -102,6 +107,7 @@ pub fn start_game(chosen: Mode, place: Garden) {
   @last_tosses = [none, none]
   @news = first_news
   saved.keep_game(checkpoint_now())
+  link.show(place)
 }
 
 pub fn start_next_round() {
