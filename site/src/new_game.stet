@@ -45,12 +45,18 @@ pub view NewGame(offered: Garden, on.close) {
         <button aria-label={mode.title} on.click={start(mode)}>
           <b>{mode.title}</b>
           <small>{mode.blurb}</small>
-          if saved.best_score(mode) is some(best) and best > 0 {
-            <small class="best">"Your best is {best}."</small>
-          }
+          if @chosen is some(garden) { <Best key={garden} garden={garden} mode={mode}/> }
         </button>
       }
     </div>
     <footer><button class="ghost" autofocus on.click={on.close()}>"Cancel"</button></footer>
   </dialog.Dialog>
+}
+
+view Best(garden: Garden, mode: Mode) {
+  live bests = saved.best_scores(garden)
+
+  if @bests.of(mode) is some(best) and best > 0 {
+    <small class="best">"Your best is {best}."</small>
+  }
 }

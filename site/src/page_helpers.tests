@@ -11,7 +11,11 @@ pub fn blank_tab(browser: Str = "tab") -> BrowserTab {
   tab
 }
 
-pub fn open_game(mode: Str = "Two players", has_touch_screen: Bool = false, garden: Int = 1) -> BrowserTab {
+pub fn open_game(
+  mode: Str = "Two players",
+  has_touch_screen: Bool = false,
+  garden: Int = 1,
+) -> BrowserTab {
   tab = blank_tab()
   if has_touch_screen { tab.add_touch_screen() }
   tab.visit("/")

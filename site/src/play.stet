@@ -187,6 +187,5 @@ fn end_toss(scores_before: [Score]) {
     sound.play(if change > 0 { :gain } else { :loss })
   }
 
-  if @phase == :game_over { saved.record_score(@mode, @banked.gold) }
   saved.update_game(checkpoint_now())
 }

@@ -2,32 +2,45 @@
 import json { Json }
 import storage
 import ./checkpoint { Checkpoint }
+import ./gardens { Garden }
 import ./mode { Mode }
 
+// A garden's best scores. Garden 1's are where they were before there were gardens, along with the
+// one sound setting.
 data Saved { best_solo: u16 = 0, best_against_robin: u16 = 0, is_muted: Bool = false }
 Saved is Json
 
-live slot = storage.slot("snakes-over-the-rungs", Saved {})
+const first_key = "snakes-over-the-rungs"
+
+live slot = storage.slot(first_key, Saved {})
 
 pub live is_muted = @slot.value.is_muted
 
 pub fn toggle_sound() { @slot.change(it => it.is_muted = not it.is_muted) }
 
-// Two people at one screen have no best score, since it wouldn't be anyone's.
-pub fn best_score(mode: Mode) -> Int? {
-  match mode {
-    :solo => Int(@slot.value.best_solo)
-    :rival => Int(@slot.value.best_against_robin)
-    :friends => none
-  }
-}
+// Each garden has a key of its own, so two tabs that finish in different ones at the same moment
+// can't undo each other's saves. The garden is read once, so a view that uses this needs it as a
+// key.
+pub helper best_scores(garden: Garden) {
+  live kept =
+    storage.slot(if garden == 1 { first_key } else { "{first_key}/garden-{garden}" }, Saved {})
 
-pub fn record_score(mode: Mode, score: Int) {
-  points = u16(score)
-  match mode {
-    :solo => @slot.change(it => it.best_solo = max(it.best_solo, points))
-    :rival => @slot.change(it => it.best_against_robin = max(it.best_against_robin, points))
-    :friends => return
+  // Two people at one screen have no best score, since it wouldn't be anyone's.
+  pub fn of(mode: Mode) -> Int? {
+    match mode {
+      :solo => Int(@kept.value.best_solo)
+      :rival => Int(@kept.value.best_against_robin)
+      :friends => none
+    }
+  }
+
+  pub fn record(mode: Mode, score: Int) {
+    points = u16(score)
+    match mode {
+      :solo => @kept.change(it => it.best_solo = max(it.best_solo, points))
+      :rival => @kept.change(it => it.best_against_robin = max(it.best_against_robin, points))
+      :friends => return
+    }
   }
 }
 

@@ -1,5 +1,6 @@
-import test_tabs { BrowserTab, becomes_true, css, open_blank_tab }
-import ./page_helpers { can_toss, miss, news, open_game, set_aim, toss }
+import test_tabs { BrowserTab, becomes_true, css, open_blank_tab, wait }
+import ./checkpoint { game_before_gardens }
+import ./page_helpers { blank_tab, can_toss, miss, news, open_game, set_aim, start_game, toss }
 
 with test_tabs
 
@@ -109,4 +110,67 @@ test "each tab goes on with its own game, and the one that's kept is the last to
   second.close()
   third.reload()
   expect chips(third) == ["4", "0", "6"]
+}
+
+// What New game shows with a garden in its field, against Robin and then alone.
+fn bests_in(tab: BrowserTab, garden: Str) -> List<Text> {
+  tab.click("New game")
+  tab.type("Garden", garden)
+  shown =
+    ["Against Robin", "Solo"].map(mode => tab.texts(css("[aria-label='{mode}'] .best")).join(""))
+  tab.click("Cancel")
+  shown
+}
+
+// After the first toss of a game alone, this misses until only the last toss is left.
+fn miss_all_but_the_last(tab: BrowserTab) {
+  for count in 2..=17 {
+    toss(tab, 15, 0, 0)
+    if count % 6 == 0 { tab.click("Next round") }
+  }
+}
+
+test "what was saved before there were gardens is garden 1's, and garden 2 has bests of its own" {
+  set_time_limit(240s)
+  tab = blank_tab()
+  tab.store(:local, storage_key, `{"best_solo":4,"best_against_robin":0,"is_muted":true}`)
+  tab.store(:local, game_key, game_before_gardens)
+  tab.visit("/")
+  expect tab.is_visible("Garden 1")
+  expect tab.texts(css(".at-stake")) == ["+8 at stake", "+4 at stake"]
+  toss(tab, 45, 30, 0)
+  toss(tab, 55, 60, 5)
+  toss(tab, 54, 58, 6)
+  expect tab.texts(css(".banked")) == ["11", "9"]
+  expect tab.attribute("Sound", "aria-pressed") == "false"
+  expect bests_in(tab, "1") == ["", "Your best is 4."]
+  expect bests_in(tab, "2") == ["", ""] and bests_in(tab, "") == ["", ""]
+
+  start_game(tab, "Solo", 2)
+  toss(tab, 54, 62, 6)
+  miss_all_but_the_last(tab)
+  toss(tab, 15, 0, 0)
+  for _ in 0..2 {
+    expect tab.is_visible("You scored 5") and tab.texts(css(".best")) == ["Your best is 5."]
+    expect bests_in(tab, "2") == ["", "Your best is 5."]
+    expect bests_in(tab, "1") == ["", "Your best is 4."]
+    expect tab.attribute("Sound", "aria-pressed") == "false"
+    tab.reload()
+  }
+}
+
+test "two tabs that finish at the same moment in different gardens both keep their scores" {
+  set_time_limit(300s)
+  (first, second) = (open_game(mode: "Solo", garden: 2), open_game(mode: "Solo", garden: 3))
+  toss(first, 60, 64, 4)
+  toss(second, 54, 34, 6)
+  tabs = [first, second]
+  for tab in tabs { miss_all_but_the_last(tab) }
+  for tab in tabs { tab.click("Toss") }
+  expect becomes_true(20s, () => tabs.all(tab => tab.is_visible("Play again")))
+  wait(300ms)
+  for tab in [first, second, later_tab()] {
+    expect bests_in(tab, "2") == ["", "Your best is 4."]
+    expect bests_in(tab, "3") == ["", "Your best is 5."]
+  }
 }

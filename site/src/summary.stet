@@ -21,7 +21,7 @@ pub view Summary() {
       for i, tally in play.rounds key i { <Round perch={Perch.all[i]} tally={tally}/> }
     </ol>
     if @is_last {
-      if saved.best_score(play.mode) is some(best) { <p class="best">"Your best is {best}."</p> }
+      <Best key={play.garden}/>
       <button class="primary" autofocus on.click={play.start_game(play.mode, play.garden)}>
         "Play again"
       </button>
@@ -29,6 +29,16 @@ pub view Summary() {
       <button class="primary" autofocus on.click={play.start_next_round()}>"Next round"</button>
     }
   </section>
+}
+
+// This appears with the final result, and records it. Doing so again after a reload changes
+// nothing.
+view Best() {
+  live bests = saved.best_scores(play.garden)
+
+  task record_score { @bests.record(play.mode, play.banked.gold) }
+
+  if @bests.of(play.mode) is some(best) { <p class="best">"Your best is {best}."</p> }
 }
 
 view Round(perch: Perch, tally: Tally) {
