@@ -67,3 +67,9 @@ fn shows_color_under(tab: BrowserTab, rung: Point, color: TestColor) -> Bool {
     .filled_by(12, i => rung - point(0.0, 40.0 + F64(i) * 3.0))
     .any(at => color_of(tab, at) == color)
 }
+
+test "How to play explains gardens" {
+  tab = open_game()
+  tab.click("How to play")
+  expect tab.has_text(css("dialog"), "There are 100, each with its own trees")
+}

@@ -26,6 +26,12 @@ pub fn branches_in(garden: Garden, perch: Perch) -> List<Branch> {
   })
 }
 
+pub fn after(garden: Garden) -> Garden {
+  claim result == if garden == 100 { 1 } else { garden + 1 }
+
+  garden % garden_count + 1
+}
+
 // Anything but the digits of a number from 1 to 100 names no garden.
 pub fn named(text: Str) -> Garden? { Garden.of(try text.parse_digits(10)) }
 

@@ -17,6 +17,10 @@ pub view Help(on.close) {
       <b>"Spoil. "</b>
       "A later snake can unwind an earlier one, knock it down, or hang from it by its jaws. Points are only banked after a round’s sixth snake, and there are three rounds."
     </p>
+    <p>
+      <b>"Gardens. "</b>
+      "There are 100, each with its own trees and its own best scores. Pick one in New game, and send the page’s address to a friend to have them play the same."
+    </p>
     <shortcuts.Sheet commands={keys.commands} class="wide-only"/>
     <footer><button class="primary" on.click={on.close()}>"Got it"</button></footer>
   </dialog.Dialog>

@@ -13,6 +13,7 @@ h2 { margin: 0; font-size: 1.4rem }
 ol { display: grid; gap: 0.3rem; margin: 0; padding: 0 }
 li { display: flex; align-items: center; gap: 0.4rem; margin: 0 }
 .best { margin: 0 }
+.choices { display: grid; grid-template-columns: 1fr 1fr; gap: 0.5rem }
 .perch { margin-right: auto }
 
 .points {

@@ -1,4 +1,5 @@
 // The card that ends a round, or the game. It isn't a dialog, since the perch should stay in sight.
+import ./gardens
 import ./keys
 import ./play
 import ./report
@@ -22,9 +23,14 @@ pub view Summary() {
     </ol>
     if @is_last {
       <Best key={play.garden}/>
-      <button class="primary" autofocus on.click={play.start_game(play.mode, play.garden)}>
-        "Play again"
-      </button>
+      <div class="choices">
+        <button class="primary" autofocus on.click={play.start_game(play.mode, play.garden)}>
+          "Play again"
+        </button>
+        <button on.click={play.start_game(play.mode, gardens.after(play.garden))}>
+          "Next garden"
+        </button>
+      </div>
     } else {
       <button class="primary" autofocus on.click={play.start_next_round()}>"Next round"</button>
     }

@@ -1,5 +1,7 @@
-import test_tabs { css }
-import ./page_helpers { can_toss, color_of, is_bark, miss, news, open_game, toss }
+import test_tabs { css, wait }
+import ./page_helpers {
+  blank_tab, can_toss, color_of, heading, is_bark, miss, news, open_game, toss,
+}
 import ./rules/plane { point }
 
 with test_tabs
@@ -28,4 +30,38 @@ test "a whole game banks each round, moves to each perch, and names the winner" 
   tab.click("Play again")
   expect tab.texts(css(".banked")) == ["0", "0"] and can_toss(tab)
   expect tab.texts(css(".round")) == ["Round 1 of 3 · The Apple Tree"]
+}
+
+test "after garden 100, Play again stays there, and Next garden goes on to garden 1" {
+  set_time_limit(240s)
+  tab = open_game(mode: "Solo", garden: 100)
+  for round in 1..=3 {
+    miss(tab, 6)
+    expect tab.is_visible("Next garden") == (round == 3)
+    if round < 3 { tab.click("Next round") }
+  }
+
+  expect tab.is_visible("You scored 0")
+  twin = blank_tab()
+  twin.visit("/")
+  twin.click("Play again")
+  for _ in 0..2 {
+    expect heading(twin) == "Garden 100 / Round 1 of 3 · The Apple Tree / You"
+    twin.reload()
+  }
+
+  for (width, height) in [(320, 560), (667, 375), (1000, 860)] {
+    tab.resize(width, height)
+    wait(200ms)
+    (button, stage) = (tab.bounding_box("Next garden"), tab.bounding_box(css(".stage")))
+    expect button.y + button.height <= stage.y + stage.height
+    expect not tab.overflows_horizontally(css(".summary"))
+  }
+
+  tab.click("Next garden")
+  for _ in 0..2 {
+    expect heading(tab) == "Garden 1 / Round 1 of 3 · The Apple Tree / You"
+    expect tab.address() == "/?garden=1" and can_toss(tab)
+    tab.reload()
+  }
 }
