@@ -1,7 +1,7 @@
 // There are few enough gardens to try every rule on all of them.
 import crc { crc32 }
 import ./physics/aim { hand }
-import ./rules/plane { distance }
+import ./rules/plane { Point, distance }
 
 const link = 5.0
 
@@ -48,9 +48,9 @@ test "each tree's richest branch is 12 links from where it was in the garden bef
 
 test "no tree is in two gardens, even with its branches nudged" {
   for perch in Perch.all {
-    trees = List.filled_by(100, i => branches_in(i + 1, perch))
-    for i, tree in trees {
-      for other in trees[..i] {
+    all = List.filled_by(100, i => branches_in(i + 1, perch))
+    for i, tree in all {
+      for other in all[..i] {
         expect tree.any(one => other.all(two => distance(one.center, two.center) >= 12.0 * link))
       }
     }
