@@ -51,6 +51,9 @@ pub type Yard {
   has_stirred: Bool = false,
   pub readonly ticks_since_toss: Int = 0,
   ticks_since_landing: Int? = none,
+
+  // Whether any part of the latest snake has done so since it was thrown.
+  pub readonly has_touched_lawn: Bool = false,
 }
   // The branches that a snake is kept out of are the yard's own.
   claim every snake in @snakes { snake.body.branches == @branches }
@@ -78,11 +81,12 @@ pub type Yard {
   // No toss starts with jaws joining a fallen snake to another.
   claim if @snakes.all(snake => not snake.is_awake()) { jaws.bites_are_in_play(@snakes) }
 
-// Only a yard that's at rest is saved, and the next toss starts these three afresh.
+// Only a yard that's at rest is saved, and the next toss starts these four afresh.
 pub Yard is Json {
   skip tangle
   skip last_seen
   skip has_stirred
+  skip has_touched_lawn
 }
 
 spec fn follows_its_holder(score: Score, scores: [Score]) -> Bool {
@@ -114,10 +118,12 @@ pub fn Yard.seconds_since_landing(self) -> F64? {
 pub fn Yard.toss(edit self, aim: Aim) {
   require @is_at_rest()
   claim one_was_thrown(old @snakes, @snakes) and identical(@branches, old @branches)
+  claim not @has_touched_lawn
 
   @snakes.push(Snake.thrown(aim, @branches))
   @ticks_since_toss = 0
   @ticks_since_landing = none
+  @has_touched_lawn = false
   @start_watching()
 }
 
@@ -198,6 +204,8 @@ fn Yard.count_tick(edit self) {
   } else if @snakes.any(snake => snake.lifts.is_touching()) {
     @ticks_since_landing = 0
   }
+
+  if @snakes.last() is some(latest) and latest.lifts.lawn > 0.0 { @has_touched_lawn = true }
 }
 
 fn Yard.step(edit self) {

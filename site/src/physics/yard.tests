@@ -3,7 +3,7 @@ import ../rules/body { link_count }
 import ../rules/perch { Perch }
 import ../rules/plane { Point, distance, point }
 import ./aim { Degrees, Power, Tumble }
-import ./rope { center_of_mass, gravity }
+import ./rope { center_of_mass, gravity, radii }
 
 fn toss(degrees: Degrees, power: Power, tumble: Tumble) -> Aim { Aim { degrees, power, tumble } }
 
@@ -100,6 +100,34 @@ test "a later snake can unwind the first" {
 test "a later snake can knock the first to the lawn" {
   expect points(after(:apple, [toss(45, 26, -12)])) == [1]
   expect points(after(:apple, [toss(45, 26, -12), toss(45, 20, 12)])) == [0, 0]
+}
+
+// How far the latest snake's underside is above the lawn.
+fn clearance(yard: Yard) -> F64 {
+  beads = yard.snakes[yard.snakes.size - 1].body.beads
+  List.filled_by(beads.size, i => beads[i].y - radii[i]).min() else panic("it has no beads")
+}
+
+test "the lawn is first touched as the latest snake reaches it, and that isn't forgotten" {
+  (next, seconds) = each((toss(80, 0, 0), 1.65), (toss(70, 61, 0), 2.4))
+  var yard = Yard(Perch.apple.original_branches())
+  if each(false, true) { play(edit yard, toss(20, 0, 0)) }
+  yard.toss(next)
+  while not yard.has_touched_lawn {
+    expect clearance(yard) > 0.0
+    yard.tick()
+  }
+
+  expect clearance(yard) < 0.1 and yard.seconds_since_toss().is_near(seconds, 0.05)
+  while not yard.is_at_rest() {
+    yard.tick()
+    expect yard.has_touched_lawn
+  }
+}
+
+test "a snake that stays in the tree hasn't touched the lawn, though it knocks another there" {
+  yard = after(:apple, [toss(45, 26, -12), toss(28, 36, -12)])
+  expect yard.snakes[0].state == :fallen and points(yard) == [0, 1] and not yard.has_touched_lawn
 }
 
 test "a later snake lands where a fallen one lies, as if it weren't there" {
