@@ -104,6 +104,42 @@ pub fn Game.tick(edit self) {
   @phase = if @card.is_complete() { :game_over } else { :round_over }
 }
 
+// The game as it will be when every snake is still. The physics has no chance in it, so this is
+// just what ticking on would come to.
+pub fn Game.played_out(self) -> Game {
+  claim terminates
+  claim result.phase != :moving and result.garden == @garden and result.perch == @perch
+
+  // The snake is used up, and only a round's last toss banks it.
+  claim result.throwers == @throwers
+  claim if @phase == :moving and @throwers.size == tosses_per_round {
+    result.card.rounds == @card.rounds + [@card.tally(result.yard.scores)]
+  } else {
+    identical(result.card, @card)
+  }
+
+  var ending = self
+  while ending.phase == :moving {
+    decreases 24 * ticks_per_second - ending.yard.ticks_since_toss
+
+    ending.tick()
+  }
+
+  ending
+}
+
+// Whether the latest toss has ended, with no branch to support its snake.
+pub fn Game.has_missed(self) -> Bool {
+  // No snake is called a miss while it moves, or if it scores. One that has fallen always is.
+  claim if result {
+    @yard.is_at_rest() and @yard.scores[@throwers.size - 1].points() == 0
+  }
+
+  claim if @yard.is_at_rest() and @yard.snakes.last()?.state == :fallen { result }
+
+  @phase != :moving and @yard.scores.last() is some(score) and score.branch is none
+}
+
 // Does nothing unless a round has just ended, and there's another to play.
 pub fn Game.start_next_round(edit self) {
   claim identical(@card, old @card) and @garden == old @garden

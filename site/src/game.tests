@@ -60,3 +60,25 @@ test "a game is three rounds at its garden's perches, and takes no toss or new r
 
   expect game.phase == :game_over and game.card.rounds.size == 3
 }
+
+test "a toss that's played out from any moment ends just as one that's ticked through" {
+  // These miss, knock the first snake down, and graze the lawn but score.
+  (aim, is_miss) = each(
+    (miss, true),
+    (Aim { degrees: 45, power: 20, tumble: 12 }, true),
+    (Aim { degrees: 18, power: 37, tumble: -15 }, false),
+  )
+  var game = Game(false, 1)
+  expect not game.has_missed()
+  play(edit game, [Aim { degrees: 45, power: 26, tumble: -12 }, miss])
+  game.toss(aim)
+  var endings = List<Game>()
+  while game.phase == :moving {
+    expect not game.has_missed()
+    if game.yard.ticks_since_toss % 700 == 0 { endings.push(game.played_out()) }
+    game.tick()
+  }
+
+  expect endings.size > 1 and endings.all(ending => ending == game)
+  expect game.yard.has_touched_lawn and game.has_missed() == is_miss
+}

@@ -39,6 +39,9 @@ var spare_seconds = 0.0
 pub var seconds_at_rest = F64.infinity()
 var listener = cues.Listener()
 
+// How the latest toss ends, once that has been worked out.
+var ending: Game? = none
+
 pub live phase = @game.phase
 pub live garden = @game.garden
 pub live perch = @game.perch
@@ -147,6 +150,7 @@ fn fly(chosen: Aim) {
   @game.toss(chosen)
   @news = ""
   @listener = cues.Listener()
+  @ending = none
 }
 
 // Robin takes long enough for the last toss to be read about, and shows its aim meanwhile.
@@ -175,7 +179,15 @@ pub fn advance(seconds: F64) {
   }
 
   if @listener.next_cue(@game.yard) is some(cue) { sound.play(cue) }
+  if @game.yard.has_touched_lawn { skip_to_any_miss() }
   if @phase != :moving { end_toss(scores_before) }
+}
+
+// Touching the lawn doesn't make a miss, since the snake may yet hang from another. So this goes by
+// how the toss ends.
+fn skip_to_any_miss() {
+  if @ending is none { @ending = @game.played_out() }
+  if @ending is some(ending) and ending.has_missed() { @game = ending }
 }
 
 fn end_toss(scores_before: [Score]) {
