@@ -179,3 +179,17 @@ test "a snake that never touches the lawn isn't called, though it knocks another
   expect news(tab)
     == "Berry’s snake ends on the lawn. Gold’s first snake is knocked down, and loses 1."
 }
+
+test "a miss that New game cuts short isn't called in the next game" {
+  tab = open_game()
+  let_go(tab, 15, 0, 0)
+  wait(each(0ms, 200ms))
+  tab.click("New game")
+  tab.click("Solo")
+  let_go(tab, 80, 0, 0)
+  wait(1400ms)
+  expect news(tab) == ""
+  wait(500ms)
+  expect news(tab) == "Your snake ends on the lawn." and shows_snake_on_lawn(tab)
+  expect tab.texts(css(".side-card h2")) == ["You"] and chips(tab) == ["0"]
+}

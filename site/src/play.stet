@@ -1,4 +1,5 @@
 // The game that's being played, and what the player can do to it.
+import worker
 import ./art/director
 import ./checkpoint { Checkpoint }
 import ./cues
@@ -15,6 +16,7 @@ import ./rules/scorecard { Side }
 import ./rules/scoring { Score }
 import ./saved
 import ./sound
+import ./umpire
 
 // This one coils round the lowest branch in garden 1, so that a first toss shows what's possible.
 const first_aim = Aim { degrees: 45, power: 26, tumble: 8 }
@@ -39,8 +41,8 @@ var spare_seconds = 0.0
 pub var seconds_at_rest = F64.infinity()
 var listener = cues.Listener()
 
-// How the latest toss ends, once that has been worked out.
-var ending: Game? = none
+// A copy of the game that runs ahead of it, to find how the latest toss ends.
+var ahead = Game(false, 1)
 
 pub live phase = @game.phase
 pub live garden = @game.garden
@@ -150,7 +152,17 @@ fn fly(chosen: Aim) {
   @game.toss(chosen)
   @news = ""
   @listener = cues.Listener()
-  @ending = none
+  look_ahead()
+}
+
+// Playing out a tangle can take a second, which is too long to leave until the snake touches the
+// lawn. So another core does it while the snake flies.
+action look_ahead() {
+  restart if running
+
+  thrown = @game
+  @ahead = thrown
+  @ahead = await worker.run(() => thrown.played_out()) else return
 }
 
 // Robin takes long enough for the last toss to be read about, and shows its aim meanwhile.
@@ -179,15 +191,8 @@ pub fn advance(seconds: F64) {
   }
 
   if @listener.next_cue(@game.yard) is some(cue) { sound.play(cue) }
-  if @game.yard.has_touched_lawn { skip_to_any_miss() }
+  umpire.call_any_miss(edit @game, edit @ahead)
   if @phase != :moving { end_toss(scores_before) }
-}
-
-// Touching the lawn doesn't make a miss, since the snake may yet hang from another. So this goes by
-// how the toss ends.
-fn skip_to_any_miss() {
-  if @ending is none { @ending = @game.played_out() }
-  if @ending is some(ending) and ending.has_missed() { @game = ending }
 }
 
 fn end_toss(scores_before: [Score]) {

@@ -1,0 +1,25 @@
+// Calls a miss as it hits the lawn. Touching the lawn doesn't make a miss, since the snake may yet
+// hang from another. So this goes by how the toss ends, in a copy of the game that runs ahead.
+import ./game { Game }
+import ./physics/yard { ticks_per_second }
+
+// This is thirty times the usual speed, and for a lone snake it still fits in a frame.
+const ticks_per_frame = ticks_per_second / 2
+
+// Skips to the end of the toss if it's a miss. `ahead` is the same game at any moment of that toss.
+// A worker has nearly always played it out by now, and otherwise each frame's call takes it
+// further.
+pub fn call_any_miss(edit game: Game, edit ahead: Game) {
+  // Nothing is cut short before the lawn is touched, and nor is a snake that scores.
+  claim identical(game, old game) or (old game.yard.has_touched_lawn and game.has_missed())
+
+  // A miss that's known is called at once.
+  spec is_known =
+    old ahead.has_missed() and old ahead.yard.ticks_since_toss >= old game.yard.ticks_since_toss
+  claim if old game.yard.has_touched_lawn and is_known { identical(game, old ahead) }
+
+  if not game.yard.has_touched_lawn { return }
+  if ahead.yard.ticks_since_toss < game.yard.ticks_since_toss { ahead = copy game }
+  for _ in 0..ticks_per_frame { ahead.tick() }
+  if ahead.has_missed() { game = copy ahead }
+}
