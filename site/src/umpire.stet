@@ -18,8 +18,17 @@ pub fn call_any_miss(edit game: Game, edit ahead: Game) {
     old ahead.has_missed() and old ahead.yard.ticks_since_toss >= old game.yard.ticks_since_toss
   claim if old game.yard.has_touched_lawn and is_known { identical(game, old ahead) }
 
+  // A call gives no snake back, and stays at the same tree.
+  claim if is_same_toss(old game, old ahead) {
+    is_same_toss(game, old game) and is_same_toss(ahead, old game)
+  }
+
   if not game.yard.has_touched_lawn { return }
   if ahead.yard.ticks_since_toss < game.yard.ticks_since_toss { ahead = copy game }
   for _ in 0..ticks_per_frame { ahead.tick() }
   if ahead.has_missed() { game = copy ahead }
+}
+
+spec fn is_same_toss(one: Game, other: Game) -> Bool {
+  one.garden == other.garden and one.perch == other.perch and one.throwers == other.throwers
 }
