@@ -13,10 +13,12 @@ import sys
 import tempfile
 import threading
 import time
+import urllib.parse
 
 
 class Site(http.server.SimpleHTTPRequestHandler):
     def do_GET(self):
+        self.server.is_answering.wait()
         with contextlib.suppress(ConnectionError):
             super().do_GET()
 
@@ -64,21 +66,31 @@ class Tab:
         raise AssertionError(f"never true: {script}")
 
     def load(self, method, **params):
-        self.run("window.isOld = true; addEventListener('pageshow', () => isOld = false)")
+        self.run("window.isOld = true; onpageshow = onpopstate = () => isOld = false")
         self.call(method, **params)
         self.wait_for("!window.isOld && document.readyState == 'complete'")
 
     def visit(self, address):
-        self.load("Page.navigate", url=self.browser.origin + address)
+        self.load("Page.navigate", url=urllib.parse.urljoin(self.browser.origin, address))
 
     def reload(self):
         self.load("Page.reload")
 
+    def history(self):
+        """The tab's history, by how many steps each page is from this one."""
+        history = self.call("Page.getNavigationHistory")
+        return {i - history["currentIndex"]: entry for i, entry in enumerate(history["entries"])}
+
     def go(self, steps):
         """Presses Back for -1, and Forward for 1."""
-        history = self.call("Page.getNavigationHistory")
-        entry = history["entries"][history["currentIndex"] + steps]
-        self.load("Page.navigateToHistoryEntry", entryId=entry["id"])
+        self.load("Page.navigateToHistoryEntry", entryId=self.history()[steps]["id"])
+
+    def close(self):
+        self.browser.call("Target.closeTarget", targetId=self.target)
+
+    def press_space(self):
+        for kind in ["keyDown", "keyUp"]:
+            self.call("Input.dispatchKeyEvent", type=kind, key=" ", code="Space")
 
     def texts(self, selector):
         return self.run(f"[...document.querySelectorAll({selector!r})].map(it => it.textContent)")
@@ -121,6 +133,8 @@ class Browser:
 
         site = functools.partial(Site, directory=os.environ["SITE"])
         self.server = http.server.ThreadingHTTPServer(("127.0.0.1", 0), site)
+        self.server.is_answering = threading.Event()
+        self.server.is_answering.set()
         self.origin = f"http://127.0.0.1:{self.server.server_port}"
         threading.Thread(target=self.server.serve_forever, daemon=True).start()
 
