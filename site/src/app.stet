@@ -2,6 +2,7 @@ import icons { Icon }
 import ./controls { Controls }
 import ./gardens { Garden }
 import ./help { Help }
+import ./history
 import ./keys
 import ./link
 import ./new_game { NewGame }
@@ -27,6 +28,8 @@ view Page() {
     (@offered, @shows_help) = (none, false)
     Window.focus("toss")
   }
+
+  if history.is_out_of_date { return }
 
   <main class="game light" on.keydown={keys.press(event)}>
     <header on.keydown={keys.keep_space(event)}>

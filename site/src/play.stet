@@ -5,6 +5,7 @@ import ./checkpoint { Checkpoint }
 import ./cues
 import ./game { Game }
 import ./gardens { Garden }
+import ./history
 import ./link
 import ./mode { Mode }
 import ./physics/aim { Aim }
@@ -167,7 +168,7 @@ action look_ahead() {
 
 // Robin takes long enough for the last toss to be read about, and shows its aim meanwhile.
 task play_for_rival {
-  run while @is_rivals_turn
+  run while @is_rivals_turn and not history.is_out_of_date
 
   chosen = rival.next_aim(@game, @rivals_seed)
   @rivals_aim = chosen
