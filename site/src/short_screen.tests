@@ -1,6 +1,10 @@
 // Reading how a round or a game ended, on a screen that has little room for it.
-import test_tabs { BoundingBox, BrowserTab, css, wait }
+import test_tabs { BoundingBox, BrowserTab, becomes_true, css, wait }
+import ./checkpoint { Checkpoint }
+import ./game { Game }
+import ./mode { Mode }
 import ./page_helpers { blank_tab, news, start_game, toss }
+import ./physics/aim { Aim }
 
 with test_tabs
 
@@ -68,4 +72,113 @@ test "the summary leaves the circles and the news in sight on a short, upright p
   expect news(tab) == "Your snake ends on the lawn."
   expect tab.texts(css(".thrown")) == ["4", "0", "0", "0", "0", "0"]
   expect is_in_sight(tab, ".summary :is(h2, button)") and is_in_sight(tab, ".thrown, .news")
+}
+
+const low_miss = Aim { degrees: 15, power: 0, tumble: 0 }
+
+// No real toss has been seen to need as many words.
+const longest_news = "Berry’s snake is coiled on the 2, but more of its weight hangs from the 3. "
+  + "It scores 5: 3 for the branch, and 2 coils."
+  + " Berry’s second snake is knocked down, and loses 10.".repeat(5)
+
+fn after_misses(mode: Mode, count: Int) -> Checkpoint {
+  var game = Game(mode == :solo, 1)
+  for _ in 0..count {
+    game.start_next_round()
+    game.toss(low_miss)
+    game = game.played_out()
+  }
+
+  Checkpoint { mode, rivals_seed: 1, game, news: longest_news, aims: [low_miss; 2] }
+}
+
+fn restore(tab: BrowserTab, kept: Checkpoint) {
+  tab.store(:local, "snakes-over-the-rungs/game", checkpoint.write(kept))
+  tab.visit("/")
+  wait(200ms)
+}
+
+// These have both sides of each size at which the style sheets change.
+const screens = [
+  (568, 320), (780, 280), (568, 280), (375, 553), (320, 480), (667, 375), (512, 479), (512, 480),
+  (511, 575), (512, 575), (320, 576), (600, 576), (1280, 720),
+]
+
+// A phone has larger buttons and words than a narrow window does.
+fn tab_on(is_phone: Bool) -> BrowserTab {
+  tab = blank_tab()
+  if is_phone { tab.add_touch_screen() }
+  tab
+}
+
+test "a summary opens with its heading and buttons in sight, and the garden where it was" {
+  set_time_limit(240s)
+  tab = tab_on(each(false, true))
+  mode = each(Mode.all)
+  for count in [11, 17] {
+    kept = Checkpoint { ..after_misses(mode, count), toss: low_miss }
+    for (width, height) in screens {
+      tab.resize(width, height)
+      restore(tab, kept)
+      garden = tab.bounding_box(css("canvas"))
+      expect becomes_true(1s, () => tab.count(css(".summary")) == 1)
+      wait(100ms)
+      expect is_in_sight(tab, ".summary :is(h2, button)")
+      expect tab.bounding_box(css("canvas")) == garden and not has_garden_slid(tab)
+    }
+  }
+}
+
+type Scroll = wheel | swipe | keys
+
+fn scroll_down(tab: BrowserTab, by: Scroll) {
+  (stage, board) = (tab.bounding_box(css(".stage")), tab.bounding_box(css(".scoreboard")))
+  (x, y) = (board.width / 4.0, min(board.height, stage.height) - 20.0)
+  match by {
+    :wheel => tab.scroll_by(css(".scoreboard"), 0.0, 30.0)
+    :swipe => {
+      tab.finger_down(css(".scoreboard"), x, y)
+      tab.finger_move(css(".scoreboard"), x, y - 45.0)
+      tab.finger_up()
+    }
+    :keys => tab.press("down")
+  }
+
+  wait(100ms)
+}
+
+// Whether each line of the news, each circle and each line of any summary is in sight.
+fn lines_in_sight(tab: BrowserTab) -> List<Bool> {
+  all = tab.bounding_box(css(".news"))
+  news_lines = List.filled_by(20, i => {
+    BoundingBox { ..all, y: all.y + (all.height - 20.0) * F64(i) / 19.0, height: 20.0 }
+  })
+
+  board = in_sight(tab, news_lines + tab.bounding_boxes(css(".chips li")), false)
+  if tab.count(css(".summary")) == 0 { return board }
+  board + in_sight(tab, tab.bounding_boxes(css(".summary :is(h2, li, p, button)")), true)
+}
+
+test "all the news, the circles and the points can be reached by swipe, wheel and keys" {
+  set_time_limit(240s)
+  by = each(Scroll.all)
+  (mode, count) = each((Mode.friends, 5), (:friends, 6), (:solo, 18), (:rival, 18))
+  kept = after_misses(mode, count)
+  tab = tab_on(by == :swipe)
+  for (width, height) in screens {
+    tab.resize(width, height)
+    restore(tab, kept)
+    if count >= 6 { expect is_in_sight(tab, ".summary :is(h2, button)") }
+    var seen = lines_in_sight(tab)
+
+    // A summary takes the focus by itself. Before that, the scoreboard comes just before Arc.
+    if count < 6 and by == :keys { tab.press_in("Arc", "shift+tab") }
+    for _ in 0..12 {
+      if not seen.has(false) { break }
+      scroll_down(tab, by)
+      for i, is_seen in lines_in_sight(tab) { seen[i] = seen[i] or is_seen }
+    }
+
+    expect not seen.has(false) and not has_garden_slid(tab)
+  }
 }
