@@ -35,7 +35,8 @@ hgroup { display: flex; flex: 1; flex-wrap: wrap; align-items: baseline; gap: 0 
 
 .progress { margin: 0; color: #bfe3b0; font-size: clamp(0.8rem, 4vw, 0.9rem); white-space: nowrap }
 
-.stage { position: relative; overflow: hidden; user-select: none }
+/* With `hidden`, a button that took the focus could scroll it. */
+.stage { position: relative; overflow: clip; user-select: none }
 
 canvas { position: absolute; inset: 0; width: 100%; height: 100%; touch-action: none; cursor: crosshair }
 

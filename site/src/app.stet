@@ -31,7 +31,10 @@ view Page() {
 
   if history.is_out_of_date { return }
 
-  <main class="game light" on.keydown={keys.press(event)}>
+  <main
+    class="game light"
+    on.keydown={if not scoreboard.is_scrolled_by(event) { keys.press(event) }}
+  >
     <header on.keydown={keys.keep_space(event)}>
       <hgroup>
         <h1>"Snakes over the Rungs"</h1>

@@ -1,12 +1,24 @@
 .scoreboard {
   position: absolute;
-  inset: 0.75rem auto auto 1rem;
-  display: grid;
-  gap: 0.5rem;
-  justify-items: start;
-  width: clamp(20rem, 40%, 26rem);
+  inset: 0 auto auto 0;
+  display: flex;
+  flex-direction: column;
+  gap: var(--gap);
+  width: calc(clamp(20rem, 40%, 26rem) + 2rem);
+  max-height: 100%;
+  padding: 0.75rem 1rem;
+  overflow: hidden auto;
+  overscroll-behavior: contain;
+  outline-offset: -2px;
   pointer-events: none;
+  scrollbar-width: thin;
+  --gap: 0.5rem;
 }
+
+/* Unless there's more of it to scroll to, a drag or the wheel goes through to the garden. */
+.scrolls { pointer-events: auto }
+
+.standing { display: grid; flex: none; gap: var(--gap); justify-items: start }
 
 .cards { display: flex; gap: 0.5rem; width: 100% }
 
@@ -61,15 +73,25 @@ li {
 .news:empty { padding: 0 }
 
 @media (width < 32rem) {
-  .scoreboard { inset: 0.6rem 0.6rem auto; width: auto }
+  .scoreboard { width: 100%; padding: 0.6rem }
   .side-card { padding-inline: 0.5rem }
   li { width: 1.35rem; height: 1.35rem }
 }
 
+@media (30rem <= height < 36rem) {
+  .with-summary .news { font-size: 0.8rem }
+}
+
 @media (height < 30rem) {
-  .scoreboard { inset: 0.4rem auto auto 0.5rem; gap: 0.3rem; width: 17rem }
+  .scoreboard { width: 18rem; padding: 0.4rem 0.5rem; --gap: 0.3rem }
   .side-card { padding: 0.25rem 0.5rem 0.1rem; font-size: 0.8rem }
   h2, .banked { font-size: 0.95rem }
   li { width: 1.2rem; height: 1.2rem; font-size: 0.75rem }
   .news { padding-block: 0.2rem; font-size: 0.75rem }
+}
+
+/* A phone that's on its side has no room for the summary under the news, so it goes beside it. */
+@media (height < 30rem) and (width >= 30rem) {
+  .with-summary { flex-direction: row; align-items: start; justify-content: space-between; width: 100% }
+  .with-summary .standing { width: 17rem }
 }

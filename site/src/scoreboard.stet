@@ -1,16 +1,42 @@
 // Each side's points, and a line on what has just happened.
+import browser
 import ./play
 import ./rules/scorecard { Side, tosses_per_round }
 import ./summary { Summary }
 
 pub view Scoreboard() {
-  <section class="scoreboard" aria-label="Score">
-    <div class="cards">
-      for side in play.mode.sides() { <Card side={side}/> }
+  live has_summary = play.phase is :round_over | :game_over
+
+  // Whether it has more to show than the screen has room for.
+  var scrolls = false
+
+  fn watch(board: HTMLElement) {
+    ResizeObserver(_ => @scrolls = board.scroll_height > board.client_height).observe(board)
+  }
+
+  <section
+    class="scoreboard"
+    class.with-summary={@has_summary}
+    class.scrolls={@scrolls}
+    aria-label="Score"
+    tabindex={if @scrolls { 0 } else { none }}
+    on.mount={watch(element)}
+  >
+    <div class="standing">
+      <div class="cards">
+        for side in play.mode.sides() { <Card side={side}/> }
+      </div>
+      <p class="news" role="status">{play.news}</p>
     </div>
-    <p class="news" role="status">{play.news}</p>
-    if play.phase is :round_over | :game_over { <Summary/> }
+    if @has_summary { <Summary/> }
   </section>
+}
+
+// Up and Down scroll it while it has the focus. It has no handler of its own for that, since it
+// would then be given the focus whenever a summary closed.
+pub fn is_scrolled_by(event: KeyEvent) -> Bool {
+  event.key is "ArrowUp" | "ArrowDown"
+    and document.query_selector(".scrolls:focus-within") is not none
 }
 
 view Card(side: Side) {

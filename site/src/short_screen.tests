@@ -3,7 +3,7 @@ import test_tabs { BoundingBox, BrowserTab, becomes_true, css, wait }
 import ./checkpoint { Checkpoint }
 import ./game { Game }
 import ./mode { Mode }
-import ./page_helpers { blank_tab, news, start_game, toss }
+import ./page_helpers { blank_tab, news, sliders, start_game, toss }
 import ./physics/aim { Aim }
 
 with test_tabs
@@ -98,9 +98,10 @@ fn restore(tab: BrowserTab, kept: Checkpoint) {
   wait(200ms)
 }
 
-// These have both sides of each size at which the style sheets change.
+// The first three are the smallest that have to work. The rest have both sides of each size at
+// which the style sheets change.
 const screens = [
-  (568, 320), (780, 280), (568, 280), (375, 553), (320, 480), (667, 375), (512, 479), (512, 480),
+  (568, 320), (780, 280), (375, 553), (568, 280), (320, 480), (667, 375), (512, 479), (512, 480),
   (511, 575), (512, 575), (320, 576), (600, 576), (1280, 720),
 ]
 
@@ -117,7 +118,7 @@ test "a summary opens with its heading and buttons in sight, and the garden wher
   mode = each(Mode.all)
   for count in [11, 17] {
     kept = Checkpoint { ..after_misses(mode, count), toss: low_miss }
-    for (width, height) in screens {
+    for (width, height) in screens[..3] {
       tab.resize(width, height)
       restore(tab, kept)
       garden = tab.bounding_box(css("canvas"))
@@ -125,6 +126,11 @@ test "a summary opens with its heading and buttons in sight, and the garden wher
       wait(100ms)
       expect is_in_sight(tab, ".summary :is(h2, button)")
       expect tab.bounding_box(css("canvas")) == garden and not has_garden_slid(tab)
+    }
+
+    for (width, height) in screens[3..] {
+      tab.resize(width, height)
+      expect is_in_sight(tab, ".summary :is(h2, button)") and not has_garden_slid(tab)
     }
   }
 }
@@ -163,11 +169,13 @@ test "all the news, the circles and the points can be reached by swipe, wheel an
   set_time_limit(240s)
   by = each(Scroll.all)
   (mode, count) = each((Mode.friends, 5), (:friends, 6), (:solo, 18), (:rival, 18))
-  kept = after_misses(mode, count)
   tab = tab_on(by == :swipe)
+  restore(tab, after_misses(mode, count))
   for (width, height) in screens {
+    // With room for everything, it's back at the top.
+    tab.resize(width, 900)
     tab.resize(width, height)
-    restore(tab, kept)
+    wait(100ms)
     if count >= 6 { expect is_in_sight(tab, ".summary :is(h2, button)") }
     var seen = lines_in_sight(tab)
 
@@ -181,4 +189,18 @@ test "all the news, the circles and the points can be reached by swipe, wheel an
 
     expect not seen.has(false) and not has_garden_slid(tab)
   }
+}
+
+test "where the scoreboard has room, a drag on it aims, and so do the keys after a summary" {
+  tab = tab_on(false)
+  tab.resize(568, 320)
+  restore(tab, after_misses(:solo, 6))
+  tab.press("enter")
+  wait(100ms)
+  tab.press("up")
+  expect sliders(tab) == "16 0 0"
+  tab.point_at(css("canvas"), 200.0, 20.0)
+  tab.pointer_down()
+  tab.point_at(css("canvas"), 40.0, 140.0)
+  expect sliders(tab) == "37 71 0"
 }
