@@ -1,0 +1,56 @@
+#!/usr/bin/env -S python3 -B
+"""Times low misses into hanging snakes on a real clock, so it needs an idle computer.
+
+    stet build && SITE=site/tmp/site slow/smooth.py
+"""
+import os
+import sys
+
+sys.path.insert(0, os.path.join(os.path.dirname(__file__), "../test"))
+from support.chromium import Browser, expect
+
+# Notes when each frame is drawn, when the thud sounds, and when there's news.
+WATCH = """
+    let log = { frames: [] }
+    const watch = () => {
+        if (!log.called) log.frames.push(performance.now())
+        requestAnimationFrame(watch)
+    }
+    watch()
+    addEventListener("submit", () => log = { tossed: performance.now(), frames: [] }, true)
+    new MutationObserver(() => {
+        if (document.querySelector(".news")?.textContent) log.called ??= performance.now()
+    }).observe(document, { subtree: true, childList: true, characterData: true })
+    const set = AudioParam.prototype.setValueAtTime
+    AudioParam.prototype.setValueAtTime = function (pitch, time) {
+        if (pitch == 120) log.touched = performance.now()
+        return set.call(this, pitch, time)
+    }
+"""
+
+FIVE_ON_THE_1 = [(45, 22, -13), (38, 25, 2), (42, 39, 1), (48, 16, 3), (45, 27, -11)]
+
+
+def time_toss(tab, aim):
+    tab.toss(*aim)
+    log = tab.run("log")
+    frames = [log["tossed"], *log["frames"], log["called"]]
+    gap = max(later - earlier for earlier, later in zip(frames, frames[1:]))
+    delay = f"{log['called'] - log['touched']:.0f} ms" if "touched" in log else "unknown"
+    print(f"{aim}: longest gap {gap:.0f} ms, from thud to news {delay}", flush=True)
+    assert gap <= 100, "the picture stuttered"
+
+
+with Browser() as browser:
+    tab = browser.open()
+    tab.before_each_page(WATCH)
+    tab.reload()
+    tab.start_game("Two players")
+    for aim in FIVE_ON_THE_1:
+        tab.toss(*aim)
+
+    expect(tab.texts(".at-stake"), ["+3 at stake", "+2 at stake"])
+    time_toss(tab, (15, 11, -19))
+    news = tab.texts(".news")[0]
+    assert news.startswith("Berry’s snake ends on the lawn.") and news.count("knocked down") == 5
+    expect(tab.texts(".banked"), ["0", "0"])
