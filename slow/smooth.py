@@ -4,6 +4,7 @@
     stet build && SITE=site/tmp/site slow/smooth.py
 """
 import os
+import random
 import sys
 
 sys.path.insert(0, os.path.join(os.path.dirname(__file__), "../test"))
@@ -29,6 +30,8 @@ WATCH = """
 """
 
 FIVE_ON_THE_1 = [(45, 22, -13), (38, 25, 2), (42, 39, 1), (48, 16, 3), (45, 27, -11)]
+FIVE_AT_THE_OAK = [(39, 32, 11), (45, 19, 8), (40, 25, 11), (38, 31, -6), (40, 36, 5)]
+KEPT = "localStorage['snakes-over-the-rungs/game']"
 
 
 def time_toss(tab, aim):
@@ -41,6 +44,25 @@ def time_toss(tab, aim):
     assert gap <= 100, "the picture stuttered"
 
 
+def try_low_tosses(tab, worst):
+    """Tries these as the round's last toss. Each has to end alike with a worker and without."""
+    before = tab.run(KEPT)
+    lot = random.Random(1)
+    drawn = [(lot.randint(15, 22), lot.randint(0, 20), lot.randint(-24, 24)) for _ in range(8)]
+    for aim in [*drawn, worst]:
+        endings = set()
+        for is_stuck in [True, False]:
+            tab.run(f"{KEPT} = {before!r}")
+            tab.reload()
+            if is_stuck:
+                tab.run("Worker.prototype.postMessage = () => {}")
+                print("With a stuck worker, ", end="")
+            time_toss(tab, aim)
+            endings.add(tab.run(KEPT))
+
+        expect(len(endings), 1)
+
+
 with Browser() as browser:
     tab = browser.open()
     tab.before_each_page(WATCH)
@@ -50,7 +72,17 @@ with Browser() as browser:
         tab.toss(*aim)
 
     expect(tab.texts(".at-stake"), ["+3 at stake", "+2 at stake"])
-    time_toss(tab, (15, 11, -19))
+    try_low_tosses(tab, (15, 11, -19))
     news = tab.texts(".news")[0]
     assert news.startswith("Berry’s snake ends on the lawn.") and news.count("knocked down") == 5
     expect(tab.texts(".banked"), ["0", "0"])
+
+    tab.start_game("Solo")
+    for _ in range(2):
+        for _ in range(6):
+            tab.toss(15, 0, 0)
+        tab.click("Next round")
+    for aim in FIVE_AT_THE_OAK:
+        tab.toss(*aim)
+
+    try_low_tosses(tab, (21, 17, -14))
