@@ -25,6 +25,9 @@ const first_aim = Aim { degrees: 45, power: 26, tumble: 8 }
 const first_news =
   "Drag anywhere and let go to toss. Meet a branch side on, and the snake will coil."
 
+// After the lawn is touched, a frame spends no longer than this on the ticks that it shows.
+const longest_catching_up = 20ms
+
 pub var mode = Mode.rival
 pub var game = Game(false, 1)
 pub var news: Text = first_news
@@ -156,7 +159,7 @@ fn fly(chosen: Aim) {
   look_ahead()
 }
 
-// Playing out a tangle can take a second, which is too long to leave until the snake touches the
+// Playing out a tangle can take seconds, which is too long to leave until the snake touches the
 // lawn. So another core does it while the snake flies.
 action look_ahead() {
   restart if running
@@ -183,16 +186,22 @@ pub fn advance(seconds: F64) {
     return
   }
 
+  began = Clock.monotonic()
   @seconds_at_rest = 0.0
   @spare_seconds += seconds * director.pace(@game.yard)
   scores_before = copy @game.yard.scores
   while @spare_seconds >= tick_seconds {
     @spare_seconds -= tick_seconds
     @game.tick()
+
+    // Keeping up with a tangle would make each frame later than the last, so it's shown slower.
+    if @game.yard.has_touched_lawn and Clock.monotonic() >= began + longest_catching_up {
+      @spare_seconds = 0.0
+    }
   }
 
   if @listener.next_cue(@game.yard) is some(cue) { sound.play(cue) }
-  umpire.call_any_miss(edit @game, edit @ahead)
+  umpire.call_any_miss(edit @game, edit @ahead, began + umpire.time_per_frame)
   if @phase != :moving { end_toss(scores_before) }
 }
 

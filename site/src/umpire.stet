@@ -3,13 +3,19 @@
 import ./game { Game }
 import ./physics/yard { ticks_per_second }
 
-// This is thirty times the usual speed, and for a lone snake it still fits in a frame.
+// How long a frame may spend on the physics before it stops running ahead. The rest is for drawing.
+pub const time_per_frame = 10ms
+
+// Some browsers' clocks are too coarse to tell. This is thirty times the usual speed.
 const ticks_per_frame = ticks_per_second / 2
 
 // Skips to the end of the toss if it's a miss. `ahead` is the same game at any moment of that toss.
 // A worker has nearly always played it out by now, and otherwise each frame's call takes it
-// further.
-pub fn call_any_miss(edit game: Game, edit ahead: Game) {
+// further, until `deadline`.
+pub fn call_any_miss(edit game: Game, edit ahead: Game, deadline: MonotonicTime) {
+  // Running ahead never holds up the picture by more than a tick.
+  claim before Game.tick(_) { last Clock.monotonic returned now and now < deadline }
+
   // Nothing is cut short before the lawn is touched, and nor is a snake that scores.
   claim identical(game, old game) or (old game.yard.has_touched_lawn and game.has_missed())
 
@@ -25,7 +31,11 @@ pub fn call_any_miss(edit game: Game, edit ahead: Game) {
 
   if not game.yard.has_touched_lawn { return }
   if ahead.yard.ticks_since_toss < game.yard.ticks_since_toss { ahead = copy game }
-  for _ in 0..ticks_per_frame { ahead.tick() }
+  for _ in 0..ticks_per_frame {
+    if Clock.monotonic() >= deadline { break }
+    ahead.tick()
+  }
+
   if ahead.has_missed() { game = copy ahead }
 }
 
