@@ -193,3 +193,26 @@ test "a miss that New game cuts short isn't called in the next game" {
   expect news(tab) == "Your snake ends on the lawn." and shows_snake_on_lawn(tab)
   expect tab.texts(css(".side-card h2")) == ["You"] and chips(tab) == ["0"]
 }
+
+// 15 0 -24 is called at 0.4 seconds.
+test "a slow double click or key press doesn't toss the other player's snake" {
+  set_time_limit(120s)
+  tab = open_game()
+  tab.set_frame_rate(20)
+  let_go(tab, 15, 0, -24)
+  wait(500ms)
+  expect news(tab) == "Gold’s snake ends on the lawn." and side_up(tab) == "Berry"
+  expect shows_snake_in_hand(tab)
+  if each(true, false) { tab.click("Toss") } else { tab.press("space") }
+  wait(5s)
+  expect chips(tab) == ["0"] and side_up(tab) == "Berry" and can_toss(tab)
+}
+
+test "a second click after a whole second tosses the other player's snake" {
+  tab = open_game()
+  let_go(tab, 15, 0, -24)
+  wait(1s)
+  tab.click("Toss")
+  wait(5s)
+  expect chips(tab) == ["0", "4"] and side_up(tab) == "Gold"
+}
