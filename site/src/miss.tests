@@ -7,16 +7,11 @@ import ./physics/aim { Aim }
 import ./physics/yard { tick_seconds }
 import ./rival
 import ./page_helpers {
-  blank_tab, can_toss, color_of, is_snake, miss, news, open_game, set_aim, shows_snake_near, toss,
+  blank_tab, can_toss, color_of, is_snake, let_go, miss, news, open_game, shows_snake_near, toss,
 }
 import ./rules/plane { point }
 
 with test_tabs
-
-fn let_go(tab: BrowserTab, arc: Int, power: Int, tumble: Int) {
-  set_aim(tab, arc, power, tumble)
-  tab.click("Toss")
-}
 
 fn chips(tab: BrowserTab) -> List<Text> { tab.texts(css(".thrown")) }
 

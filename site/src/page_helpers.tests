@@ -62,10 +62,16 @@ pub fn set_aim(tab: BrowserTab, arc: Int, power: Int, tumble: Int) {
 
 pub fn can_toss(tab: BrowserTab) -> Bool { tab.attribute(css(".toss"), "aria-disabled") == "false" }
 
-// Makes a toss, and waits for every snake to be still.
-pub fn toss(tab: BrowserTab, arc: Int, power: Int, tumble: Int) {
+// A miss can be over before another toss is allowed, so this waits for that first.
+pub fn let_go(tab: BrowserTab, arc: Int, power: Int, tumble: Int) {
+  expect becomes_true(750ms, () => can_toss(tab))
   set_aim(tab, arc, power, tumble)
   tab.click("Toss")
+}
+
+// Makes a toss, and waits for every snake to be still.
+pub fn toss(tab: BrowserTab, arc: Int, power: Int, tumble: Int) {
+  let_go(tab, arc, power, tumble)
   expect becomes_true(20s, () => news(tab) != "")
 }
 

@@ -68,7 +68,9 @@ pub live is_under_way =
   @phase != :game_over and (@round_number > 1 or not @game.throwers.is_empty())
 
 pub live is_rivals_turn = @mode == :rival and @phase == :aiming and @side_up == :berry
-pub live can_toss = @phase == :aiming and not @is_rivals_turn
+pub live is_players_turn = @phase == :aiming and not @is_rivals_turn
+pub live has_just_tossed = pause_after_toss.running
+pub live can_toss = @is_players_turn and not @has_just_tossed
 
 // The side that the sliders belong to, which is never Robin's.
 pub live aimer: Side = if @mode == :friends { @game.next_thrower() } else { :gold }
@@ -157,6 +159,14 @@ fn fly(chosen: Aim) {
   @news = ""
   @listener = cues.Listener()
   look_ahead()
+  pause_after_toss()
+}
+
+// A miss can be called before the second half of a slow double click, which mustn't toss again.
+action pause_after_toss() {
+  restart if running
+
+  await sleep(750ms)
 }
 
 // Playing out a tangle can take seconds, which is too long to leave until the snake touches the

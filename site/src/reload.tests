@@ -1,6 +1,6 @@
 import test_tabs { BrowserTab, becomes_true, css, open_blank_tab, wait }
 import ./page_helpers {
-  can_toss, color_of, is_snake, news, open_game, set_aim, shows_snake_near, sliders, toss,
+  can_toss, color_of, is_snake, let_go, news, open_game, set_aim, shows_snake_near, sliders, toss,
 }
 import ./rules/perch { Perch }
 import ./rules/plane { point }
@@ -103,8 +103,7 @@ test "a final result is shown again, until Play again replaces the kept game" {
   tab = open_game(mode: "Solo")
   toss(tab, 45, 26, 8)
   for count in 2..=18 {
-    set_aim(tab, 15, 0, 0)
-    tab.click("Toss")
+    let_go(tab, 15, 0, 0)
 
     // Each round's last toss is cut short by a reload, and still banked just once.
     if count % 6 == 0 { tab.reload() }

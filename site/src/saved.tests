@@ -166,6 +166,7 @@ test "two tabs that finish at the same moment in different gardens both keep the
   toss(second, 54, 34, 6)
   tabs = [first, second]
   for tab in tabs { miss_all_but_the_last(tab) }
+  wait(750ms)
   for tab in tabs { tab.click("Toss") }
   expect becomes_true(20s, () => tabs.all(tab => tab.is_visible("Play again")))
   wait(300ms)

@@ -36,6 +36,7 @@ test "each side keeps its own aim" {
 }
 
 test "the news says when a snake is coiled on one number and scores for another" {
+  set_time_limit(120s)
   tab = open_game()
   toss(tab, 54, 58, 6)
   toss(tab, 42, 65, 7)

@@ -1,7 +1,7 @@
 // What a second press can do soon after a toss. Each game here tosses 15 0 -24, which is called at
 // 0.4 seconds, as soon as any toss is.
 import test_tabs { BrowserTab, css, wait }
-import ./page_helpers { can_toss, miss, open_game, set_aim }
+import ./page_helpers { can_toss, let_go, miss, open_game }
 
 with test_tabs
 
@@ -37,17 +37,12 @@ fn finish(tab: BrowserTab, way: Way) {
   tab.key_up(key)
 }
 
-fn toss_low(tab: BrowserTab) {
-  set_aim(tab, 15, 0, -24)
-  tab.click("Toss")
-}
-
 test "nothing tosses for three quarters of a second, then or later, and anything does after that" {
   set_time_limit(120s)
   way = each(Way.all)
   tab = open_game(mode: "Solo", has_touch_screen: true)
   for thrown, pause in [200ms, 500ms, 740ms, 760ms] {
-    toss_low(tab)
+    let_go(tab, 15, 0, -24)
     wait(pause)
     begin(tab, way)
     wait(1s)
@@ -63,7 +58,7 @@ test "a key that's pressed twice for the last toss leaves the result to be read"
   tab = open_game()
   for button in ["Next round", "Next round", "Play again"] {
     miss(tab, 5)
-    toss_low(tab)
+    let_go(tab, 15, 0, -24)
     wait(600ms)
     expect tab.is_focused(button)
     tab.press(key)

@@ -64,7 +64,7 @@ fn wanted_shot() -> Shot {
 
 fn aiming() -> Aiming? {
   if play.is_rivals_turn { return Aiming { aim: play.rivals_aim, last_toss: none } }
-  if play.can_toss { Aiming { aim: play.aim, last_toss: play.last_toss } } else { none }
+  if play.is_players_turn { Aiming { aim: play.aim, last_toss: play.last_toss } } else { none }
 }
 
 // Gives the canvas a pixel for each of the screen's, and has the pen count in CSS pixels. Returns
