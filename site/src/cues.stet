@@ -12,9 +12,9 @@ pub fn Listener.new() -> Listener { Listener {} }
 // Each coil is only heard once, though a swinging snake may make and unmake it many times.
 pub fn Listener.next_cue(edit self, yard: Yard) -> Cue? {
   snake = try yard.snakes.last()
-  if not @has_landed and yard.seconds_since_landing() is not none {
+  if not @has_landed and yard.first_touch is some(touch) {
     @has_landed = true
-    return if snake.body.beads.any(bead => bead.y < 30.0) { :thud } else { :knock }
+    return if touch == :lawn { :thud } else { :knock }
   }
 
   if complete_coils(snake.body.beads, yard.branches) > @coils {

@@ -37,6 +37,9 @@ const strict_ticks = 12 * ticks_per_second
 // By now `allowed_movement` is more than a Body can go in one watch, so any snake passes for still.
 const most_ticks = 24 * ticks_per_second
 
+// The tree's snakes count as part of it.
+pub type Touch = lawn | tree
+
 pub type Yard {
   pub readonly branches: List<Branch>,
   pub readonly snakes: List<Snake> = [],
@@ -52,7 +55,8 @@ pub type Yard {
   pub readonly ticks_since_toss: Int = 0,
   ticks_since_landing: Int? = none,
 
-  // Whether any part of the latest snake has done so since it was thrown.
+  // What the latest snake touched first, and whether any part of it has touched the lawn.
+  pub readonly first_touch: Touch? = none,
   pub readonly has_touched_lawn: Bool = false,
 }
   // The branches that a snake is kept out of are the yard's own.
@@ -81,11 +85,12 @@ pub type Yard {
   // No toss starts with jaws joining a fallen snake to another.
   claim if @snakes.all(snake => not snake.is_awake()) { jaws.bites_are_in_play(@snakes) }
 
-// Only a yard that's at rest is saved, and the next toss starts these four afresh.
+// Only a yard that's at rest is saved, and the next toss starts these five afresh.
 pub Yard is Json {
   skip tangle
   skip last_seen
   skip has_stirred
+  skip first_touch
   skip has_touched_lawn
 }
 
@@ -110,7 +115,7 @@ pub fn Yard.is_at_rest(self) -> Bool { not @snakes.any(snake => snake.is_awake()
 
 pub fn Yard.seconds_since_toss(self) -> F64 { F64(@ticks_since_toss) * tick_seconds }
 
-// It's none until the latest snake touches something.
+// It's none until the latest snake touches something, or comes near enough to wake another.
 pub fn Yard.seconds_since_landing(self) -> F64? {
   @ticks_since_landing.map(ticks => F64(ticks) * tick_seconds)
 }
@@ -123,6 +128,7 @@ pub fn Yard.toss(edit self, aim: Aim) {
   @snakes.push(Snake.thrown(aim, @branches))
   @ticks_since_toss = 0
   @ticks_since_landing = none
+  @first_touch = none
   @has_touched_lawn = false
   @start_watching()
 }
@@ -205,7 +211,11 @@ fn Yard.count_tick(edit self) {
     @ticks_since_landing = 0
   }
 
-  if @snakes.last() is some(latest) and latest.lifts.lawn > 0.0 { @has_touched_lawn = true }
+  latest = @snakes.last() else return
+  if latest.lifts.lawn > 0.0 { @has_touched_lawn = true }
+  if @first_touch is none and latest.lifts.is_touching() {
+    @first_touch = if @has_touched_lawn { :lawn } else { :tree }
+  }
 }
 
 fn Yard.step(edit self) {
