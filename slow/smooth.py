@@ -39,8 +39,9 @@ def time_toss(tab, aim):
     log = tab.run("log")
     frames = [log["tossed"], *log["frames"], log["called"]]
     gap = max(later - earlier for earlier, later in zip(frames, frames[1:]))
-    delay = f"{log['called'] - log['touched']:.0f} ms" if "touched" in log else "unknown"
-    print(f"{aim}: longest gap {gap:.0f} ms, from thud to news {delay}", flush=True)
+    is_timed = "touched" in log and "ends on the lawn" in tab.texts(".news")[0]
+    delay = f", called {log['called'] - log['touched']:.0f} ms after its thud" if is_timed else ""
+    print(f"{aim}: longest gap {gap:.0f} ms{delay}", flush=True)
     assert gap <= 100, "the picture stuttered"
 
 
