@@ -1,8 +1,7 @@
 import random
 import ./gardens { Garden }
 import ./rival
-
-const low_coil = Aim { degrees: 45, power: 26, tumble: 8 }
+import ./toss_helpers { aim_of, low_coil, low_miss, take_turn, take_turns }
 
 fn checkpoint_of(game: Game) -> Checkpoint {
   Checkpoint {
@@ -12,11 +11,6 @@ fn checkpoint_of(game: Game) -> Checkpoint {
     news: "Gold’s toss.",
     aims: [low_coil, Aim {}],
   }
-}
-
-fn play(edit game: Game, aim: Aim) {
-  game.toss(aim)
-  while game.phase == :moving { game.tick() }
 }
 
 // Robin aims at the other side's snakes, so these games are full of tangles, bites and falls.
@@ -31,8 +25,8 @@ test "a game that's read back before every step goes exactly as one that never i
       reloaded.start_next_round()
     } else {
       aim = rival.choose(game, edit rng)
-      play(edit game, aim)
-      play(edit reloaded, aim)
+      take_turn(edit game, aim)
+      take_turn(edit reloaded, aim)
     }
 
     reloaded = read(write(checkpoint_of(reloaded)))?.game else panic("a true game was refused")
@@ -49,10 +43,10 @@ test "a game that's read back before every step goes exactly as one that never i
 // Gold has banked 4 at the apple tree. At the willow, Berry's snake hangs from Gold's by its jaws.
 fn sample() -> Text {
   var game = Game(false, 1)
-  play(edit game, low_coil)
-  for _ in 0..5 { play(edit game, Aim { degrees: 15, power: 0, tumble: 0 }) }
+  take_turn(edit game, low_coil)
+  take_turns(edit game, [low_miss; 5])
   game.start_next_round()
-  for _ in 0..2 { play(edit game, Aim { degrees: 61, power: 52, tumble: 4 }) }
+  take_turns(edit game, [aim_of(61, 52, 4); 2])
   write(checkpoint_of(game))
 }
 
@@ -104,7 +98,7 @@ test "a game is refused in the middle of a toss, or with a toss after its round'
   var game = Game(false, 1)
   game.toss(low_coil)
   expect read(write(checkpoint_of(game))) is none
-  for _ in 0..6 { play(edit game, Aim { degrees: 15, power: 0, tumble: 0 }) }
+  take_turns(edit game, [low_miss; 6])
   expect read(write(checkpoint_of(game))) is not none
   expect read(write(Checkpoint { ..checkpoint_of(game), toss: low_coil })) is none
 }
@@ -116,9 +110,6 @@ pub const game_before_gardens: Str = embed "golden/game_before_gardens.txt"
 test "a game that was kept before there were gardens goes on in garden 1" {
   var game = read(game_before_gardens)?.game else panic("it was refused")
   expect game.garden == 1 and game.at_stake() == Tally { gold: 8, berry: 4 }
-  for (degrees, power, tumble) in [(45, 30, 0), (55, 60, 5), (54, 58, 6)] {
-    play(edit game, Aim { degrees, power, tumble })
-  }
-
+  take_turns(edit game, [aim_of(45, 30, 0), aim_of(55, 60, 5), aim_of(54, 58, 6)])
   expect game.card.rounds == [Tally { gold: 11, berry: 9 }]
 }

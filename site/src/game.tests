@@ -1,40 +1,33 @@
-// On the apple tree, the first is worth 1 + 3 coils, and the second 3 + 3.
-const low_coil = Aim { degrees: 45, power: 26, tumble: 8 }
-const high_coil = Aim { degrees: 55, power: 68, tumble: 8 }
-const miss = Aim { degrees: 80, power: 0, tumble: 0 }
+import ./toss_helpers { aim_of, high_miss, low_coil, take_turn, take_turns }
 
-fn play(edit game: Game, aims: [Aim]) {
-  for aim in aims {
-    game.toss(aim)
-    while game.phase == :moving { game.tick() }
-  }
-}
+// On the apple tree, `low_coil` is worth 1 + 3 coils, and this one 3 + 3.
+const high_coil = aim_of(55, 68, 8)
 
 test "points are at stake until the sixth snake is still, and then they're banked" {
   var game = Game(false, 1)
-  play(edit game, [low_coil, high_coil, miss, miss, miss])
+  take_turns(edit game, [low_coil, high_coil, high_miss, high_miss, high_miss])
   expect game.at_stake() == Tally { gold: 4, berry: 6 } and game.card.banked() == Tally {}
-  play(edit game, [miss])
+  take_turn(edit game, high_miss)
   expect game.at_stake() == Tally {} and game.card.banked() == Tally { gold: 4, berry: 6 }
   expect game.phase == :round_over
 }
 
 test "the last toss of a round can take away the points of the first" {
   var game = Game(false, 1)
-  play(edit game, [Aim { degrees: 45, power: 26, tumble: -12 }, miss, miss, miss, miss])
+  take_turns(edit game, [aim_of(45, 26, -12), high_miss, high_miss, high_miss, high_miss])
   expect game.at_stake().gold == 1
-  play(edit game, [Aim { degrees: 45, power: 20, tumble: 12 }])
+  take_turn(edit game, aim_of(45, 20, 12))
   expect game.card.rounds == [Tally {}]
 }
 
 test "the leader starts the next round, and level sides swap" {
   for (first, second, starter) in [
-    (low_coil, miss, Side.gold),
-    (miss, low_coil, Side.berry),
-    (miss, miss, Side.berry),
+    (low_coil, high_miss, Side.gold),
+    (high_miss, low_coil, Side.berry),
+    (high_miss, high_miss, Side.berry),
   ] {
     var game = Game(false, 1)
-    play(edit game, [first, second, miss, miss, miss, miss])
+    take_turns(edit game, [first, second, high_miss, high_miss, high_miss, high_miss])
     game.start_next_round()
     expect game.next_thrower() == starter
   }
@@ -42,7 +35,7 @@ test "the leader starts the next round, and level sides swap" {
 
 test "someone who plays alone throws every snake" {
   var game = Game(true, 1)
-  play(edit game, [low_coil, high_coil, miss, miss, miss, miss])
+  take_turns(edit game, [low_coil, high_coil, high_miss, high_miss, high_miss, high_miss])
   expect game.card.banked() == Tally { gold: 10 }
 }
 
@@ -50,10 +43,10 @@ test "a game is three rounds at its garden's perches, and takes no toss or new r
   garden = each(1, 42, 100)
   var game = Game(false, garden)
   for perch in Perch.all {
-    game.toss(miss)
+    game.toss(high_miss)
     game.start_next_round()
     expect game.perch == perch and game.yard.branches == branches_in(garden, perch)
-    play(edit game, [miss; 9])
+    take_turns(edit game, [high_miss; 9])
     expect game.yard.snakes.size == 6
     game.start_next_round()
   }
@@ -63,14 +56,10 @@ test "a game is three rounds at its garden's perches, and takes no toss or new r
 
 test "a toss that's played out from any moment ends just as one that's ticked through" {
   // These miss, knock the first snake down, and graze the lawn but score.
-  (aim, is_miss) = each(
-    (miss, true),
-    (Aim { degrees: 45, power: 20, tumble: 12 }, true),
-    (Aim { degrees: 18, power: 37, tumble: -15 }, false),
-  )
+  (aim, is_miss) = each((high_miss, true), (aim_of(45, 20, 12), true), (aim_of(18, 37, -15), false))
   var game = Game(false, 1)
   expect not game.has_missed()
-  play(edit game, [Aim { degrees: 45, power: 26, tumble: -12 }, miss])
+  take_turns(edit game, [aim_of(45, 26, -12), high_miss])
   game.toss(aim)
   var endings = List<Game>()
   while game.phase == :moving {

@@ -45,19 +45,20 @@ fn appeal(game: Game, branch: Size) -> F64 {
 fn aim_at(target: Branch, branches: [Branch]) -> Aim {
   angles: List<Degrees> = [42, 48, 54, 60, 66]
   arcs = angles.map(degrees => arc_through(target, degrees))
-  best = arcs.max_by(arc => min(room(arc, target, branches), 110.0) - 5.0 * miss(arc, target))
+  best = arcs.max_by(arc => min(room(arc, target, branches), 110.0) - 5.0 * error_at(arc, target))
     else panic("there are no angles")
   side_on(best, seconds_to(best, target))
 }
 
 fn arc_through(target: Branch, degrees: Degrees) -> Aim {
   arcs = List.filled_by(101, power => Aim { degrees, power, tumble: 0 })
-  arcs.min_by(arc => miss(arc, target)) else panic("there are no powers")
+  arcs.min_by(arc => error_at(arc, target)) else panic("there are no powers")
 }
 
 fn seconds_to(aim: Aim, target: Branch) -> F64 { (target.center.x - hand.x) / aim.velocity().x }
 
-fn miss(aim: Aim, target: Branch) -> F64 {
+// How far the arc is above or below the target as it passes.
+fn error_at(aim: Aim, target: Branch) -> F64 {
   distance(aim.center_after(seconds_to(aim, target)), target.center)
 }
 

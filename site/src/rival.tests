@@ -3,6 +3,7 @@ import ./physics/rope { head, tail }
 import ./physics/yard { Yard }
 import ./rules/coils { complete_coils }
 import ./rules/perch { Perch }
+import ./toss_helpers { aim_of, low_miss, take_turn, take_turns, toss_to_rest }
 
 test "Robin's best toss reaches each branch of each perch in each garden, side on" {
   set_time_limit(120s)
@@ -12,7 +13,7 @@ test "Robin's best toss reaches each branch of each perch in each garden, side o
     for target in branches {
       aim = aim_at(target, branches)
       seconds = seconds_to(aim, target)
-      expect miss(aim, target) < 10.0
+      expect error_at(aim, target) < 10.0
       pose = aim.pose_after(seconds)
       course = (aim.center_after(seconds + 0.01) - aim.center_after(seconds)).normalize_or_zero()
       expect (pose[head] - pose[tail]).normalize_or_zero().dot(course).abs() < 0.3
@@ -22,8 +23,7 @@ test "Robin's best toss reaches each branch of each perch in each garden, side o
 
 fn wins(aim: Aim, branches: [Branch], target: Size) -> Bool {
   var yard = Yard(branches)
-  yard.toss(aim)
-  while not yard.is_at_rest() { yard.tick() }
+  toss_to_rest(edit yard, aim)
   yard.scores[0].branch == target
     and complete_coils(yard.snakes[0].body.beads, [branches[target]]) > 0
 }
@@ -49,15 +49,7 @@ test "every branch of each empty tree in every garden can be won" {
 
 test "Robin goes after the other side's snakes, and spares its own" {
   var game = Game(false, 1)
-  for aim in [
-    Aim { degrees: 45, power: 26, tumble: 8 },
-    Aim { degrees: 55, power: 66, tumble: 8 },
-    Aim { degrees: 80, power: 0 },
-  ] {
-    game.toss(aim)
-    while game.phase == :moving { game.tick() }
-  }
-
+  take_turns(edit game, [aim_of(45, 26, 8), aim_of(55, 66, 8), aim_of(80, 0, 8)])
   expect appeal(game, 0) > 1.0 and appeal(game, 1) == 2.0 and appeal(game, 2) < 3.0
 }
 
@@ -65,8 +57,7 @@ test "Robin's luck changes from toss to toss, and from game to game" {
   var game = Game(false, 1), aims = Set<Aim>()
   for _ in 0..5 {
     for seed in [u32(0), 1000] { _ = aims.add(next_aim(game, seed)) }
-    game.toss(Aim { degrees: 15, power: 0, tumble: 0 })
-    while game.phase == :moving { game.tick() }
+    take_turn(edit game, low_miss)
   }
 
   expect aims.size == 10
@@ -80,8 +71,7 @@ test "when Robin plays itself, every toss settles, and most of them score" {
   var game = Game(false, 1), scoring = 0
   while game.phase != :game_over {
     game.start_next_round()
-    game.toss(choose(game, edit rng))
-    while game.phase == :moving { game.tick() }
+    take_turn(edit game, choose(game, edit rng))
     expect game.yard.seconds_since_toss() <= 12.0
     for i, snake in game.yard.snakes {
       expect snake.refused_moves <= 1
@@ -99,8 +89,7 @@ test "in other gardens too, most of Robin's tosses score" {
   var rng = random.new(1), scoring = 0
   for garden in 2..=100 {
     var game = Game(false, garden)
-    game.toss(choose(game, edit rng))
-    while game.phase == :moving { game.tick() }
+    take_turn(edit game, choose(game, edit rng))
     if game.at_stake().gold > 0 { scoring += 1 }
   }
 

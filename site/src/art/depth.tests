@@ -1,7 +1,8 @@
-import ../physics/aim { Aim, held_pose }
+import ../physics/aim { held_pose }
 import ../physics/yard { Yard }
 import ../rules/perch { Perch }
 import ../rules/plane { heading, point }
+import ../toss_helpers { aim_of, yard_after }
 
 const post = Branch { center: point(0.0, 0.0), radius: 4.0, worth: 1 }
 
@@ -48,12 +49,7 @@ pub fn expect_a_true_picture(yard: Yard) {
 
 test "no link is drawn over 3% too long, as snakes coil, bite and lie on each other" {
   var yard = Yard(Perch.apple.original_branches())
-  for aim in [
-    Aim { degrees: 45, power: 26, tumble: 8 },
-    Aim { degrees: 55, power: 66, tumble: 8 },
-    Aim { degrees: 55, power: 50, tumble: 6 },
-    Aim { degrees: 45, power: 30, tumble: 0 },
-  ] {
+  for aim in [aim_of(45, 26, 8), aim_of(55, 66, 8), aim_of(55, 50, 6), aim_of(45, 30, 0)] {
     yard.toss(aim)
     while not yard.is_at_rest() {
       yard.tick()
@@ -68,15 +64,7 @@ test "no link is drawn over 3% too long, as snakes coil, bite and lie on each ot
 }
 
 test "two snakes that have bitten each other are both seen to hold on" {
-  var yard = Yard(Perch.apple.original_branches())
-  for aim in [
-    Aim { degrees: 42, power: 60, tumble: 6 },
-    Aim { degrees: 42, power: 56, tumble: 4 },
-  ] {
-    yard.toss(aim)
-    while not yard.is_at_rest() { yard.tick() }
-  }
-
+  yard = yard_after(:apple, [aim_of(42, 60, 6), aim_of(42, 56, 4)])
   seen = poses_seen(yard.snakes, yard.branches)
   for i, snake in yard.snakes {
     prey = snake.bite else panic("each should have bitten the other")

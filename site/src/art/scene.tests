@@ -2,6 +2,7 @@ import test_tabs { BrowserTab, TestColor, wait }
 import ../page_helpers { color_of, is_snake, open_game, toss }
 import ../physics/rope { head }
 import ../rules/plane { between }
+import ../toss_helpers { take_turn }
 import ./lettering
 import ./tags { ends_of }
 
@@ -18,8 +19,7 @@ fn busy_tree() -> (BrowserTab, Game) {
     (54, 58, 6), (42, 66, 8), (45, 26, 8), (45, 30, 0), (55, 60, 5),
   ] {
     toss(tab, degrees, power, tumble)
-    game.toss(Aim { degrees, power, tumble })
-    while game.phase == :moving { game.tick() }
+    take_turn(edit game, Aim { degrees, power, tumble })
   }
 
   tab.resize(1000, 860, pixel_ratio: 2.0)

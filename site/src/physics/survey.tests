@@ -7,6 +7,7 @@ import ../gardens { branches_in }
 import ../rules/body { link_count, link_length }
 import ../rules/perch { Perch }
 import ../rules/plane { Point, distance }
+import ../toss_helpers { toss_to_rest }
 import ./aim { Aim }
 import ./yard { Yard, after_waking, furthest_move, points }
 
@@ -75,8 +76,7 @@ test "of 600 tosses at each perch, all are scored fairly, and one at most has a 
   for garden in 1..=100 {
     var yard = Yard(branches_in(if is_touring { garden } else { 1 }, perch))
     for _ in 0..6 {
-      yard.toss(random_aim(edit rng))
-      while not yard.is_at_rest() { yard.tick() }
+      toss_to_rest(edit yard, random_aim(edit rng))
       expect_fair_scores(yard)
       expect_true_rest(yard)
       expect_a_true_picture(yard)
