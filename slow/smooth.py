@@ -8,7 +8,7 @@ import random
 import sys
 
 sys.path.insert(0, os.path.join(os.path.dirname(__file__), "../test"))
-from support.chromium import Browser, expect
+from support.chromium import KEPT_GAME, Browser, expect
 
 # Notes when each frame is drawn, when the thud sounds, and when there's news.
 WATCH = """
@@ -31,7 +31,6 @@ WATCH = """
 
 FIVE_ON_THE_1 = [(45, 22, -13), (38, 25, 2), (42, 39, 1), (48, 16, 3), (45, 27, -11)]
 FIVE_AT_THE_OAK = [(39, 32, 11), (45, 19, 8), (40, 25, 11), (38, 31, -6), (40, 36, 5)]
-KEPT = "localStorage['snakes-over-the-rungs/game']"
 
 
 def time_toss(tab, aim):
@@ -47,19 +46,19 @@ def time_toss(tab, aim):
 
 def try_low_tosses(tab, worst):
     """Tries these as the round's last toss. Each has to end alike with a worker and without."""
-    before = tab.run(KEPT)
+    before = tab.run(KEPT_GAME)
     lot = random.Random(1)
     drawn = [(lot.randint(15, 22), lot.randint(0, 20), lot.randint(-24, 24)) for _ in range(8)]
     for aim in [*drawn, worst]:
         endings = set()
         for is_stuck in [True, False]:
-            tab.run(f"{KEPT} = {before!r}")
+            tab.run(f"{KEPT_GAME} = {before!r}")
             tab.reload()
             if is_stuck:
                 tab.run("Worker.prototype.postMessage = () => {}")
                 print("With a stuck worker, ", end="")
             time_toss(tab, aim)
-            endings.add(tab.run(KEPT))
+            endings.add(tab.run(KEPT_GAME))
 
         expect(len(endings), 1)
 

@@ -4,7 +4,7 @@ game is untouched."""
 import random
 import time
 
-from support.chromium import Browser, expect
+from support.chromium import KEPT_GAME, Browser, expect
 
 
 def shown(tab):
@@ -19,7 +19,7 @@ def shown(tab):
 
 
 def kept(tab):
-    return tab.run("localStorage['snakes-over-the-rungs/game']")
+    return tab.run(KEPT_GAME)
 
 
 def play_on(tab, lot):

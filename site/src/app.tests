@@ -1,6 +1,7 @@
 import test_tabs { BrowserTab, TestColor, becomes_true, css, wait }
 import ./page_helpers {
-  can_toss, color_of, is_bark, news, open_game, set_aim, shows_snake_near, toss,
+  can_toss, color_of, is_bark, news, open_game, readings, set_aim, shows_snake_in_hand,
+  shows_snake_near, toss,
 }
 import ./rules/plane { Point, point }
 
@@ -21,18 +22,17 @@ test "each branch is drawn where a snake would hit it" {
 test "the sliders say what they're set to" {
   tab = open_game()
   set_aim(tab, 61, 7, -15)
-  expect tab.texts(css(".reading")) == ["61°", "7%", "↻ 270°/s"]
+  expect readings(tab) == ["61°", "7%", "↻ 270°/s"]
   tab.type("Tumble", "0")
-  expect tab.texts(css(".reading")) == ["61°", "7%", "none"]
+  expect readings(tab) == ["61°", "7%", "none"]
 }
 
 test "a tossed snake leaves the hand, and is drawn round the branch that caught it" {
   tab = open_game()
-  expect shows_snake_near(tab, point(40.0, 150.0))
-    and not shows_snake_near(tab, point(492.0, 243.0))
+  expect shows_snake_in_hand(tab) and not shows_snake_near(tab, point(492.0, 243.0))
   tab.click("Toss")
   wait(1s)
-  expect not can_toss(tab) and not shows_snake_near(tab, point(40.0, 150.0))
+  expect not can_toss(tab) and not shows_snake_in_hand(tab)
   expect becomes_true(10s, () => can_toss(tab))
   expect shows_snake_near(tab, point(492.0, 243.0))
 }

@@ -1,16 +1,7 @@
 import test_tabs { BrowserTab, css, wait }
-import ./page_helpers { can_toss, color_of, open_game, set_aim, toss }
+import ./page_helpers { can_toss, color_of, open_game, pull_back, readings, set_aim, toss }
 
 with test_tabs
-
-fn readings(tab: BrowserTab) -> List<Text> { tab.texts(css(".reading")) }
-
-// The pull is 200 pixels long, at 37°. Less its slack, that's 71% of the full 260.
-fn pull_back(tab: BrowserTab) {
-  tab.point_at(css("canvas"), 500.0, 300.0)
-  tab.pointer_down()
-  tab.point_at(css("canvas"), 340.0, 420.0)
-}
 
 test "a drag sets the arc and the power, and letting go tosses" {
   tab = open_game()

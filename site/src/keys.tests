@@ -1,5 +1,5 @@
-import test_tabs { becomes_true, css, wait }
-import ./page_helpers { can_toss, miss, news, open_game, set_aim }
+import test_tabs { becomes_true, css }
+import ./page_helpers { can_toss, miss, news, open_game, pull_back, readings, set_aim }
 
 with test_tabs
 
@@ -9,7 +9,7 @@ test "the keys set the aim, and Space tosses" {
     tab.press(key)
   }
 
-  expect tab.texts(css(".reading")) == ["47°", "25%", "↺ 198°/s"]
+  expect readings(tab) == ["47°", "25%", "↺ 198°/s"]
   tab.press("space")
   expect not can_toss(tab)
 }
@@ -19,13 +19,13 @@ test "the keys stop at the ends of the sliders" {
   set_aim(tab, 80, 0, -24)
   tab.focus("Toss")
   for key in ["up", "left", "a"] { tab.press(key) }
-  expect tab.texts(css(".reading")) == ["80°", "0%", "↻ 432°/s"]
+  expect readings(tab) == ["80°", "0%", "↻ 432°/s"]
 }
 
 test "a slider that has the focus keeps the arrow keys" {
   tab = open_game()
   tab.press_in("Arc", "right")
-  expect tab.texts(css(".reading")) == ["46°", "26%", "↺ 144°/s"]
+  expect readings(tab) == ["46°", "26%", "↺ 144°/s"]
 }
 
 test "Space tosses only one snake, whether it's pressed twice or held down" {
@@ -56,12 +56,10 @@ test "a key that's held through a round's last toss leaves the result up, until 
 
 test "Escape calls off a drag" {
   tab = open_game()
-  tab.point_at(css("canvas"), 500.0, 300.0)
-  tab.pointer_down()
-  tab.point_at(css("canvas"), 340.0, 420.0)
+  pull_back(tab)
   tab.press("escape")
   tab.pointer_up()
-  expect can_toss(tab) and tab.texts(css(".reading")) == ["45°", "26%", "↺ 144°/s"]
+  expect can_toss(tab) and readings(tab) == ["45°", "26%", "↺ 144°/s"]
 }
 
 test "Space opens the help without tossing, and tosses once the help is closed" {
@@ -70,7 +68,7 @@ test "Space opens the help without tossing, and tosses once the help is closed" 
   expect tab.is_visible("Got it") and tab.is_visible("Higher arc")
   tab.press("up")
   tab.click("Got it")
-  expect can_toss(tab) and tab.texts(css(".reading")) == ["45°", "26%", "↺ 144°/s"]
+  expect can_toss(tab) and readings(tab) == ["45°", "26%", "↺ 144°/s"]
   tab.press("space")
   expect not can_toss(tab) and not tab.is_visible("Got it")
 }

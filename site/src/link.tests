@@ -5,27 +5,19 @@ import ./checkpoint
 import ./game { Game }
 import ./gardens { branches_in }
 import ./page_helpers {
-  blank_tab, can_toss, color_of, heading, is_bark, news, open_game, set_aim, start_game, toss,
+  blank_tab, can_toss, color_of, heading, is_bark, kept_game_key, news, open_game, open_page,
+  set_aim, side_up, start_game, toss,
 }
 import ./physics/aim { hand }
 import ./rules/plane { distance }
 
 with test_tabs
 
-const game_key = "snakes-over-the-rungs/game"
-
-fn open_link(address: Str, browser: Str = "tab") -> BrowserTab {
-  tab = blank_tab(browser: browser)
-  tab.visit(address)
-  wait(300ms)
-  tab
-}
-
 fn is_new_game_open(tab: BrowserTab) -> Bool { tab.is_visible("Surprise me") }
 
 test "with no garden in the address, a fresh browser plays garden 1 as it always was" {
   set_time_limit(120s)
-  tab = open_link("/")
+  tab = open_page()
   expect tab.is_visible("Garden 1") and tab.address() == "/?garden=1"
   tab.click("New game")
   tab.click("Two players")
@@ -39,14 +31,14 @@ test "with no garden in the address, a fresh browser plays garden 1 as it always
 }
 
 test "an address with anything but a whole number from 1 to 100 names no garden" {
-  tab = open_link("/?garden={each("101", "oak", "0", "4.5", "")}")
+  tab = open_page(address: "/?garden={each("101", "oak", "0", "4.5", "")}")
   expect heading(tab) == "Garden 1 / Round 1 of 3 · The Apple Tree / You / Robin"
   expect tab.address() == "/?garden=1" and not is_new_game_open(tab)
 }
 
 test "a link shows each fresh browser the same tree, with its numbers rising from the hand" {
   set_time_limit(120s)
-  tab = open_link("/?garden=42", browser: each("mine", "my friend's"))
+  tab = open_page(address: "/?garden=42", browser: each("mine", "my friend's"))
   expect heading(tab) == "Garden 42 / Round 1 of 3 · The Apple Tree / You / Robin"
   expect tab.address() == "/?garden=42" and not is_new_game_open(tab)
 
@@ -62,7 +54,8 @@ test "a link shows each fresh browser the same tree, with its numbers rising fro
 
 test "a toss in a linked garden ends alike in two browsers, though one is reloaded in mid-flight" {
   set_time_limit(120s)
-  (mine, friends) = (open_link("/?garden=42"), open_link("/?garden=42", browser: "my friend's"))
+  (mine, friends) =
+    (open_page(address: "/?garden=42"), open_page(address: "/?garden=42", browser: "my friend's"))
   for tab in [mine, friends] {
     start_game(tab, "Two players", 42)
     set_aim(tab, 54, 58, 6)
@@ -78,7 +71,7 @@ test "a toss in a linked garden ends alike in two browsers, though one is reload
 }
 
 fn kept_game(tab: BrowserTab) -> Game {
-  text = tab.stored(:local, game_key) else panic("no game was kept")
+  text = tab.stored(:local, kept_game_key) else panic("no game was kept")
   checkpoint.read(text)?.game else panic("it was refused")
 }
 
@@ -88,8 +81,7 @@ test "a link to another garden offers it over the kept game, which goes on unles
   tab.visit("/?garden=7")
   expect tab.value("Garden") == "7" and tab.is_focused("Cancel")
   tab.click("Cancel")
-  expect tab.texts(css(".gold .at-stake")) == ["+4 at stake"]
-    and tab.texts(css(".up h2")) == ["Berry"]
+  expect tab.texts(css(".gold .at-stake")) == ["+4 at stake"] and side_up(tab) == "Berry"
   expect tab.address() == "/?garden=1"
 
   tab.visit("/?garden=7")
@@ -111,7 +103,7 @@ test "an address that names no garden gets the kept game, in its own" {
 
 test "a reloaded tab comes back to the game that another began, and is offered its own garden" {
   first = open_game(garden: 7)
-  start_game(open_link("/"), "Solo", 9)
+  start_game(open_page(), "Solo", 9)
   expect first.address() == "/?garden=7"
   first.reload()
   expect heading(first) == "Garden 9 / Round 1 of 3 · The Apple Tree / You"
@@ -120,7 +112,7 @@ test "a reloaded tab comes back to the game that another began, and is offered i
 
 test "a damaged game gives way to one in the linked garden, and the news says so" {
   tab = blank_tab()
-  tab.store(:local, game_key, "damaged")
+  tab.store(:local, kept_game_key, "damaged")
   tab.visit("/?garden=42")
   expect heading(tab) == "Garden 42 / Round 1 of 3 · The Apple Tree / You / Robin"
   expect news(tab) == "The last game couldn’t be restored, so this is a new one."
@@ -128,7 +120,7 @@ test "a damaged game gives way to one in the linked garden, and the news says so
 }
 
 test "changing garden adds no step for Back" {
-  tab = open_link("/?garden=5")
+  tab = open_page(address: "/?garden=5")
   tab.visit("/?garden=6")
   for garden in [7, 8] { start_game(tab, "Solo", garden) }
   expect tab.address() == "/?garden=8"

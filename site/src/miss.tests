@@ -7,22 +7,18 @@ import ./physics/aim { Aim }
 import ./physics/yard { tick_seconds }
 import ./rival
 import ./page_helpers {
-  blank_tab, can_toss, color_of, is_snake, let_go, miss, news, open_game, shows_snake_near, toss,
+  blank_tab, can_toss, chips, color_of, is_snake, let_go, miss, news, open_game, restore,
+  shows_snake_in_hand, side_up, toss,
 }
 import ./rules/plane { point }
+import ./toss_helpers { high_miss, take_turn }
 
 with test_tabs
-
-fn chips(tab: BrowserTab) -> List<Text> { tab.texts(css(".thrown")) }
-
-fn side_up(tab: BrowserTab) -> Text { tab.texts(css(".up h2")).join("") }
 
 // This looks just above the grass, where 80 0 0 comes down.
 fn shows_snake_on_lawn(tab: BrowserTab) -> Bool {
   List.filled_by(40, i => point(150.0 + F64(i) * 4.0, 5.0)).any(at => is_snake(color_of(tab, at)))
 }
-
-fn shows_snake_in_hand(tab: BrowserTab) -> Bool { shows_snake_near(tab, point(40.0, 150.0)) }
 
 test "a miss is called as it hits the lawn, not before, and only once" {
   set_time_limit(120s)
@@ -85,8 +81,7 @@ fn time_to_lawn(before: Game, aim: Aim) -> Duration? {
 
 test "Robin's misses are called too" {
   var game = Game(false, 1)
-  game.toss(Aim { degrees: 80, power: 0, tumble: 0 })
-  game = game.played_out()
+  take_turn(edit game, high_miss)
 
   // With this luck, Robin misses its first toss.
   rivals_seed = u32(37)
@@ -95,8 +90,7 @@ test "Robin's misses are called too" {
 
   tab = blank_tab()
   tab.set_frame_rate(30)
-  tab.store(:local, "snakes-over-the-rungs/game", checkpoint.write(kept))
-  tab.visit("/")
+  restore(tab, kept)
   wait(3s + flight - 100ms)
   expect news(tab) == "" and not can_toss(tab)
   wait(350ms)

@@ -1,5 +1,7 @@
 import test_tabs { becomes_true, css, wait }
-import ./page_helpers { can_toss, heading, news, open_game, sliders, toss }
+import ./page_helpers {
+  can_toss, heading, kept_game_key, news, open_game, readings, side_up, sliders, toss,
+}
 
 with test_tabs
 
@@ -8,12 +10,12 @@ const warning = "Choosing one gives up the game that you’re playing."
 test "Robin takes its own turn, and nobody can take it for Robin" {
   tab = open_game(mode: "Against Robin")
   toss(tab, 80, 0, 0)
-  expect tab.texts(css(".up h2")) == ["Robin"] and not can_toss(tab)
+  expect side_up(tab) == "Robin" and not can_toss(tab)
   tab.press_in("Power", "enter")
   expect news(tab) == "Your snake ends on the lawn."
   expect becomes_true(20s, () => news(tab).starts_with("Robin’s snake"))
   expect can_toss(tab) and tab.count(css(".berry .thrown")) == 1
-  expect tab.texts(css(".reading")) == ["80°", "0%", "none"]
+  expect readings(tab) == ["80°", "0%", "none"]
 }
 
 test "a new game calls off the toss that Robin was lining up" {
@@ -78,7 +80,7 @@ test "the field opens with the present garden, and a game starts in the one that
 test "nothing starts unless the field holds a whole number from 1 to 100" {
   tab = open_game()
   toss(tab, 45, 26, 8)
-  (screen, kept) = (tab.screen(), tab.stored(:local, "snakes-over-the-rungs/game"))
+  (screen, kept) = (tab.screen(), tab.stored(:local, kept_game_key))
   tab.click("New game")
   expect not tab.is_visible("Pick a garden from 1 to 100.")
   for typed in ["0", "101", "4.5", "", "oak"] {
@@ -88,7 +90,7 @@ test "nothing starts unless the field holds a whole number from 1 to 100" {
   }
 
   tab.click("Cancel")
-  expect tab.screen() == screen and tab.stored(:local, "snakes-over-the-rungs/game") == kept
+  expect tab.screen() == screen and tab.stored(:local, kept_game_key) == kept
 }
 
 test "Surprise me fills in another garden each time, and starts nothing" {

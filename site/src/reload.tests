@@ -1,6 +1,7 @@
-import test_tabs { BrowserTab, becomes_true, css, open_blank_tab, wait }
+import test_tabs { BrowserTab, becomes_true, css, wait }
 import ./page_helpers {
-  can_toss, color_of, is_snake, let_go, news, open_game, set_aim, shows_snake_near, sliders, toss,
+  blank_tab, can_toss, color_of, is_snake, let_go, news, open_game, set_aim, shows_snake_near,
+  side_up, sliders, toss,
 }
 import ./rules/perch { Perch }
 import ./rules/plane { point }
@@ -27,7 +28,7 @@ test "a reload keeps the snakes, the scores, the turn, the news and the summary"
   expect tab.screen() == screen and can_toss(tab)
   expect snakes_seen(tab) == seen and seen.count(is_there => is_there) > 20
   expect tab.texts(css(".at-stake")) == ["+8 at stake", "+4 at stake"]
-  expect tab.texts(css(".up h2")) == ["Berry"] and sliders(tab) == "42 66 8"
+  expect side_up(tab) == "Berry" and sliders(tab) == "42 66 8"
 
   toss(tab, 45, 30, 0)
   expect sliders(tab) == "45 26 8"
@@ -43,7 +44,7 @@ test "a reload keeps the snakes, the scores, the turn, the news and the summary"
   tab.click("Next round")
   for _ in 0..2 {
     expect tab.texts(css(".round")) == ["Round 2 of 3 · The Leaning Willow"]
-    expect news(tab) == "Gold’s toss opens round 2." and tab.texts(css(".up h2")) == ["Gold"]
+    expect news(tab) == "Gold’s toss opens round 2." and side_up(tab) == "Gold"
     expect tab.texts(css(".banked")) == ["11", "9"] and sliders(tab) == "55 60 5"
     tab.reload()
   }
@@ -60,7 +61,7 @@ test "a toss comes to rest as it would have, however often its flight is reloade
 
   expect becomes_true(20s, () => can_toss(tab))
   expect news(tab) == "Gold’s snake scores 4: 1 for the branch, and 3 coils."
-  expect tab.texts(css(".at-stake")) == ["+4 at stake"] and tab.texts(css(".up h2")) == ["Berry"]
+  expect tab.texts(css(".at-stake")) == ["+4 at stake"] and side_up(tab) == "Berry"
   expect tab.count(css(".thrown")) == 1 and shows_snake_near(tab, point(492.0, 243.0))
 }
 
@@ -77,11 +78,10 @@ test "Robin tosses once, with the aim that was shown, whenever the page is reloa
   tab = open_game(mode: "Against Robin")
   toss(tab, 45, 26, 8)
   shown = guide_seen(tab)
-  expect shown.has(true) and tab.texts(css(".up h2")) == ["Robin"]
+  expect shown.has(true) and side_up(tab) == "Robin"
 
   // This is the same game in a browser of its own, where it's never reloaded.
-  undisturbed = open_blank_tab(browser: "other")
-  undisturbed.set_frame_rate(10)
+  undisturbed = blank_tab(browser: "other")
   for key in tab.stored_keys(:local) { undisturbed.store(:local, key, tab.stored(:local, key)) }
   undisturbed.visit("/")
 

@@ -1,16 +1,17 @@
-import test_tabs { BrowserTab, becomes_true, css, open_blank_tab, wait }
+import test_tabs { BrowserTab, becomes_true, css, wait }
 import ./checkpoint { game_before_gardens }
-import ./page_helpers { blank_tab, can_toss, miss, news, open_game, set_aim, start_game, toss }
+import ./page_helpers {
+  blank_tab, can_toss, chips, first_save_key, kept_game_key, miss, news, open_game, open_page,
+  set_aim, start_game, toss,
+}
 
 with test_tabs
-
-const storage_key = "snakes-over-the-rungs"
 
 test "a solo game's score is kept only if it's the best, and is there after a reload" {
   set_time_limit(180s)
   (earlier, best) = each((3, 4), (9, 9))
   tab = open_game(mode: "Solo")
-  tab.store(:local, storage_key, "\{\"best_solo\":{earlier},\"best_against_robin\":21}")
+  tab.store(:local, first_save_key, "\{\"best_solo\":{earlier},\"best_against_robin\":21}")
   toss(tab, 45, 26, 8)
   miss(tab, 5)
   for _ in 0..2 {
@@ -27,7 +28,7 @@ test "a solo game's score is kept only if it's the best, and is there after a re
 
 test "a damaged save counts as no best score" {
   tab = open_game()
-  tab.store(:local, storage_key, `{"best_solo":-4}`)
+  tab.store(:local, first_save_key, `{"best_solo":-4}`)
   tab.reload()
   tab.click("New game")
   expect tab.is_visible("Solo") and tab.count(css(".best")) == 0
@@ -44,11 +45,11 @@ test "the sound stays off after a reload" {
 test "a damaged game gives way to a new one, and the best score and the sound setting survive" {
   set_time_limit(120s)
   tab = open_game(mode: "Solo")
-  tab.store(:local, storage_key, `{"best_solo":4,"best_against_robin":0,"is_muted":true}`)
+  tab.store(:local, first_save_key, `{"best_solo":4,"best_against_robin":0,"is_muted":true}`)
   toss(tab, 45, 26, 8)
-  text = tab.stored(:local, game_key) else panic("no game was kept")
+  text = tab.stored(:local, kept_game_key) else panic("no game was kept")
   damaged = each("", "null", text.first_bytes(900), text.replace(`"coils":3`, `"coils":4`))
-  tab.store(:local, game_key, damaged)
+  tab.store(:local, kept_game_key, damaged)
   tab.reload()
   expect news(tab) == "The last game couldn’t be restored, so this is a new one."
   expect tab.count(css(".thrown")) == 0 and tab.attribute("Sound", "aria-pressed") == "false"
@@ -60,8 +61,8 @@ test "a damaged game gives way to a new one, and the best score and the sound se
 }
 
 test "a browser that has only best scores and the sound setting keeps them, and has lost no game" {
-  tab = open_blank_tab()
-  tab.store(:local, storage_key, `{"best_solo":4,"best_against_robin":9,"is_muted":true}`)
+  tab = blank_tab()
+  tab.store(:local, first_save_key, `{"best_solo":4,"best_against_robin":9,"is_muted":true}`)
   tab.visit("/")
   expect news(tab).starts_with("Drag anywhere")
   expect tab.attribute("Sound", "aria-pressed") == "false"
@@ -79,20 +80,11 @@ test "a game plays on if it can't be saved, and a reload doesn't go back to an e
   expect tab.count(css(".thrown")) == 0 and can_toss(tab)
 }
 
-fn later_tab() -> BrowserTab {
-  tab = open_blank_tab()
-  tab.set_frame_rate(10)
-  tab.visit("/")
-  tab
-}
-
-fn chips(tab: BrowserTab) -> List<Text> { tab.texts(css(".thrown")) }
-
 test "each tab goes on with its own game, and the one that's kept is the last to begin a toss" {
   set_time_limit(120s)
   first = open_game()
   toss(first, 45, 26, 8)
-  second = later_tab()
+  second = open_page()
   expect chips(second) == ["4"]
 
   // Both snakes are in the air at once, and the one that was tossed first is the last to settle.
@@ -101,7 +93,7 @@ test "each tab goes on with its own game, and the one that's kept is the last to
   toss(second, 15, 0, 0)
   expect not can_toss(first) and becomes_true(20s, () => can_toss(first))
   expect chips(first) == ["4", "6"] and chips(second) == ["4", "0"]
-  third = later_tab()
+  third = open_page()
   expect chips(third) == ["4", "0"] and can_toss(third)
 
   // Neither opening a tab nor closing one begins anything.
@@ -133,8 +125,8 @@ fn miss_all_but_the_last(tab: BrowserTab) {
 test "what was saved before there were gardens is garden 1's, and garden 2 has bests of its own" {
   set_time_limit(240s)
   tab = blank_tab()
-  tab.store(:local, storage_key, `{"best_solo":4,"best_against_robin":0,"is_muted":true}`)
-  tab.store(:local, game_key, game_before_gardens)
+  tab.store(:local, first_save_key, `{"best_solo":4,"best_against_robin":0,"is_muted":true}`)
+  tab.store(:local, kept_game_key, game_before_gardens)
   tab.visit("/")
   expect tab.is_visible("Garden 1")
   expect tab.texts(css(".at-stake")) == ["+8 at stake", "+4 at stake"]
@@ -170,7 +162,7 @@ test "two tabs that finish at the same moment in different gardens both keep the
   for tab in tabs { tab.click("Toss") }
   expect becomes_true(20s, () => tabs.all(tab => tab.is_visible("Play again")))
   wait(300ms)
-  for tab in [first, second, later_tab()] {
+  for tab in [first, second, open_page()] {
     expect bests_in(tab, "2") == ["", "Your best is 4."]
     expect bests_in(tab, "3") == ["", "Your best is 5."]
   }

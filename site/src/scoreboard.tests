@@ -1,5 +1,5 @@
 import test_tabs { css }
-import ./page_helpers { news, open_game, toss }
+import ./page_helpers { news, open_game, readings, side_up, toss }
 
 with test_tabs
 
@@ -8,7 +8,7 @@ test "each side's card has its own snakes, and their sum is at stake" {
   expect tab.texts(css(".banked")) == ["0", "0"] and tab.count(css(".chips li")) == 6
   toss(tab, 45, 26, 8)
   expect news(tab) == "Gold’s snake scores 4: 1 for the branch, and 3 coils."
-  expect tab.texts(css(".up h2")) == ["Berry"]
+  expect side_up(tab) == "Berry"
   toss(tab, 55, 66, 8)
   toss(tab, 55, 50, 6)
   expect news(tab)
@@ -30,9 +30,9 @@ test "a snake that's unwound loses its points on the board" {
 test "each side keeps its own aim" {
   tab = open_game()
   toss(tab, 80, 0, 0)
-  expect tab.texts(css(".reading")) == ["45°", "26%", "↺ 144°/s"]
+  expect readings(tab) == ["45°", "26%", "↺ 144°/s"]
   toss(tab, 79, 1, 1)
-  expect tab.texts(css(".reading")) == ["80°", "0%", "none"]
+  expect readings(tab) == ["80°", "0%", "none"]
 }
 
 test "the news says when a snake is coiled on one number and scores for another" {

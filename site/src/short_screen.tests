@@ -3,18 +3,10 @@ import test_tabs { BoundingBox, BrowserTab, becomes_true, css, wait }
 import ./checkpoint { Checkpoint }
 import ./game { Game }
 import ./mode { Mode }
-import ./page_helpers { blank_tab, news, sliders, start_game, toss }
-import ./physics/aim { Aim }
+import ./page_helpers { blank_tab, chips, news, open_game, restore, sliders, toss }
+import ./toss_helpers { low_miss, take_turn }
 
 with test_tabs
-
-fn game_on(width: Int, height: Int, mode: Str) -> BrowserTab {
-  tab = blank_tab()
-  tab.resize(width, height)
-  tab.visit("/")
-  start_game(tab, mode, 1)
-  tab
-}
 
 fn is_inside(part: BoundingBox, whole: BoundingBox) -> Bool {
   part.x >= whole.x - 0.5
@@ -49,8 +41,7 @@ fn has_garden_slid(tab: BrowserTab) -> Bool {
 
 test "the final result is in sight on a phone that's on its side" {
   set_time_limit(180s)
-  (width, height) = each((568, 320), (780, 280))
-  tab = game_on(width, height, "Solo")
+  tab = open_game(mode: "Solo", size: each((568, 320), (780, 280)))
   for count in 1..=18 {
     toss(tab, 15, 0, 0)
     if count == 6 or count == 12 { tab.click("Next round") }
@@ -63,18 +54,16 @@ test "the final result is in sight on a phone that's on its side" {
 
 test "the summary leaves the circles and the news in sight on a short, upright phone" {
   set_time_limit(120s)
-  tab = game_on(375, 553, "Solo")
+  tab = open_game(mode: "Solo", size: (375, 553))
   toss(tab, 45, 26, 8)
   toss(tab, 80, 0, 0)
   for _ in 0..4 { toss(tab, 15, 0, 0) }
   wait(200ms)
   expect tab.texts(css(".summary :is(h2, button)")) == ["Round 1 is banked", "Next round"]
   expect news(tab) == "Your snake ends on the lawn."
-  expect tab.texts(css(".thrown")) == ["4", "0", "0", "0", "0", "0"]
+  expect chips(tab) == ["4", "0", "0", "0", "0", "0"]
   expect is_in_sight(tab, ".summary :is(h2, button)") and is_in_sight(tab, ".thrown, .news")
 }
-
-const low_miss = Aim { degrees: 15, power: 0, tumble: 0 }
 
 // No real toss has been seen to need as many words.
 const longest_news = "Berry’s snake is coiled on the 2, but more of its weight hangs from the 3. "
@@ -85,17 +74,10 @@ fn after_misses(mode: Mode, count: Int) -> Checkpoint {
   var game = Game(mode == :solo, 1)
   for _ in 0..count {
     game.start_next_round()
-    game.toss(low_miss)
-    game = game.played_out()
+    take_turn(edit game, low_miss)
   }
 
   Checkpoint { mode, rivals_seed: 1, game, news: longest_news, aims: [low_miss; 2] }
-}
-
-fn restore(tab: BrowserTab, kept: Checkpoint) {
-  tab.store(:local, "snakes-over-the-rungs/game", checkpoint.write(kept))
-  tab.visit("/")
-  wait(200ms)
 }
 
 // The first three are the smallest that have to work. The rest have both sides of each size at
@@ -105,22 +87,18 @@ const screens = [
   (511, 575), (512, 575), (320, 576), (600, 576), (1280, 720),
 ]
 
-// A phone has larger buttons and words than a narrow window does.
-fn tab_on(is_phone: Bool) -> BrowserTab {
-  tab = blank_tab()
-  if is_phone { tab.add_touch_screen() }
-  tab
-}
-
 test "a summary opens with its heading and buttons in sight, and the garden where it was" {
   set_time_limit(240s)
-  tab = tab_on(each(false, true))
+
+  // A phone has larger buttons and words than a narrow window does.
+  tab = blank_tab(has_touch_screen: each(false, true))
   mode = each(Mode.all)
   for count in [11, 17] {
     kept = Checkpoint { ..after_misses(mode, count), toss: low_miss }
     for (width, height) in screens[..3] {
       tab.resize(width, height)
       restore(tab, kept)
+      wait(200ms)
       garden = tab.bounding_box(css("canvas"))
       expect becomes_true(1s, () => tab.count(css(".summary")) == 1)
       wait(100ms)
@@ -169,8 +147,9 @@ test "all the news, the circles and the points can be reached by swipe, wheel an
   set_time_limit(240s)
   by = each(Scroll.all)
   (mode, count) = each((Mode.friends, 5), (:friends, 6), (:solo, 18), (:rival, 18))
-  tab = tab_on(by == :swipe)
+  tab = blank_tab(has_touch_screen: by == :swipe)
   restore(tab, after_misses(mode, count))
+  wait(200ms)
   for (width, height) in screens {
     // With room for everything, it's back at the top.
     tab.resize(width, 900)
@@ -192,9 +171,9 @@ test "all the news, the circles and the points can be reached by swipe, wheel an
 }
 
 test "where the scoreboard has room, a drag on it aims, and so do the keys after a summary" {
-  tab = tab_on(false)
-  tab.resize(568, 320)
+  tab = blank_tab(size: (568, 320))
   restore(tab, after_misses(:solo, 6))
+  wait(200ms)
   tab.press("enter")
   wait(100ms)
   tab.press("up")

@@ -1,6 +1,6 @@
 import test_tabs { css, wait }
 import ./page_helpers {
-  blank_tab, can_toss, color_of, heading, is_bark, miss, news, open_game, toss,
+  can_toss, color_of, heading, is_bark, miss, news, open_game, open_page, toss,
 }
 import ./rules/plane { point }
 
@@ -42,8 +42,7 @@ test "after garden 100, Play again stays there, and Next garden goes on to garde
   }
 
   expect tab.is_visible("You scored 0")
-  twin = blank_tab()
-  twin.visit("/")
+  twin = open_page()
   twin.click("Play again")
   for _ in 0..2 {
     expect heading(twin) == "Garden 100 / Round 1 of 3 · The Apple Tree / You"

@@ -15,6 +15,8 @@ import threading
 import time
 import urllib.parse
 
+KEPT_GAME = "localStorage['snakes-over-the-rungs/game']"
+
 
 class Site(http.server.SimpleHTTPRequestHandler):
     def do_GET(self):
