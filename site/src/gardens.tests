@@ -1,7 +1,11 @@
 // There are few enough gardens to try every rule on all of them.
 import crc { crc32 }
-import ./physics/aim { hand }
+import ./physics/aim { Aim, Degrees, hand }
+import ./physics/yard { Yard }
+import ./rival { side_on_through }
+import ./rules/coils { complete_coils }
 import ./rules/plane { Point, distance }
+import ./toss_helpers { toss_to_rest }
 
 const link = 5.0
 
@@ -54,6 +58,31 @@ test "no tree is in two gardens, even with its branches nudged" {
         expect tree.any(one => other.all(two => distance(one.center, two.center) >= 12.0 * link))
       }
     }
+  }
+}
+
+fn wins(aim: Aim, branches: [Branch], target: Size) -> Bool {
+  var yard = Yard(branches)
+  toss_to_rest(edit yard, aim)
+  yard.scores[0].branch == target
+    and complete_coils(yard.snakes[0].body.beads, [branches[target]]) > 0
+}
+
+// Tries arcs through the branch, side on at first, and then with other tumbles.
+fn can_be_won(branches: [Branch], target: Size) -> Bool {
+  angles: List<Degrees> = [48, 60, 36, 66, 54, 42, 30, 70]
+  [0, -2, 2, -4, 4, -8, 8, -12, 12].any(more => angles.any(degrees => {
+    aim = side_on_through(branches[target], degrees)
+    wins(Aim { ..aim, tumble: min(aim.tumble + more, 24) }, branches, target)
+  }))
+}
+
+test "every branch of each empty tree in every garden can be won" {
+  set_time_limit(300s)
+  perch = each(Perch.all)
+  for garden in 1..=100 {
+    branches = branches_in(garden, perch)
+    for target in 0..branches.size { expect can_be_won(branches, target) }
   }
 }
 

@@ -1,5 +1,5 @@
-import test_tabs { becomes_true, css }
-import ./page_helpers { can_toss, miss, news, open_game, pull_back, readings, set_aim }
+import test_tabs
+import ./page_helpers { can_toss, open_game, pull_back, readings, set_aim }
 
 with test_tabs
 
@@ -26,32 +26,6 @@ test "a slider that has the focus keeps the arrow keys" {
   tab = open_game()
   tab.press_in("Arc", "right")
   expect readings(tab) == ["46°", "26%", "↺ 144°/s"]
-}
-
-test "Space tosses only one snake, whether it's pressed twice or held down" {
-  tab = open_game()
-  tab.press("space")
-  tab.key_down("space")
-  expect becomes_true(20s, () => news(tab) != "")
-  tab.key_repeat("space")
-  tab.key_up("space")
-  expect can_toss(tab) and tab.count(css(".thrown")) == 1
-}
-
-test "a key that's held through a round's last toss leaves the result up, until it's pressed again" {
-  set_time_limit(180s)
-  key = each("space", "enter")
-  tab = open_game()
-  for button in ["Next round", "Next round", "Play again"] {
-    miss(tab, 5)
-    tab.key_down(key)
-    expect becomes_true(20s, () => tab.is_visible(button))
-    tab.key_repeat(key)
-    tab.key_up(key)
-    expect tab.is_visible(button)
-    tab.press(key)
-    expect not tab.is_visible(button) and can_toss(tab)
-  }
 }
 
 test "Escape calls off a drag" {

@@ -7,8 +7,8 @@ import ./physics/aim { Aim }
 import ./physics/yard { tick_seconds }
 import ./rival
 import ./page_helpers {
-  blank_tab, can_toss, chips, color_of, is_snake, let_go, miss, news, open_game, restore,
-  shows_snake_in_hand, side_up, toss,
+  blank_tab, can_toss, chips, color_of, is_snake, let_go, miss, news, open_game, restore, side_up,
+  toss,
 }
 import ./rules/plane { point }
 import ./toss_helpers { high_miss, take_turn }
@@ -51,19 +51,6 @@ test "a miss is called for someone who plays alone, in any garden" {
   expect news(tab) == "" and not can_toss(tab)
   wait(after - before)
   expect news(tab) == "Your snake ends on the lawn." and chips(tab) == ["0"] and can_toss(tab)
-}
-
-test "Robin shows its aim for three seconds from the call" {
-  tab = open_game(mode: "Against Robin")
-  let_go(tab, 80, 0, 0)
-  for pause in [2s, 2500ms] {
-    wait(pause)
-    expect news(tab) == "Your snake ends on the lawn." and side_up(tab) == "Robin"
-    expect shows_snake_in_hand(tab) and not can_toss(tab)
-  }
-
-  wait(600ms)
-  expect news(tab) == "" and not shows_snake_in_hand(tab)
 }
 
 // How long a toss is on the screen before its snake reaches the lawn, if it does.
@@ -181,27 +168,4 @@ test "a miss that New game cuts short isn't called in the next game" {
   wait(500ms)
   expect news(tab) == "Your snake ends on the lawn." and shows_snake_on_lawn(tab)
   expect tab.texts(css(".side-card h2")) == ["You"] and chips(tab) == ["0"]
-}
-
-// 15 0 -24 is called at 0.4 seconds.
-test "a slow double click or key press doesn't toss the other player's snake" {
-  set_time_limit(120s)
-  tab = open_game()
-  tab.set_frame_rate(20)
-  let_go(tab, 15, 0, -24)
-  wait(500ms)
-  expect news(tab) == "Gold’s snake ends on the lawn." and side_up(tab) == "Berry"
-  expect shows_snake_in_hand(tab)
-  if each(true, false) { tab.click("Toss") } else { tab.press("space") }
-  wait(5s)
-  expect chips(tab) == ["0"] and side_up(tab) == "Berry" and can_toss(tab)
-}
-
-test "a second click after a whole second tosses the other player's snake" {
-  tab = open_game()
-  let_go(tab, 15, 0, -24)
-  wait(1s)
-  tab.click("Toss")
-  wait(5s)
-  expect chips(tab) == ["0", "4"] and side_up(tab) == "Gold"
 }

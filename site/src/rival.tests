@@ -1,9 +1,7 @@
 import ./gardens { branches_in }
 import ./physics/rope { head, tail }
-import ./physics/yard { Yard }
-import ./rules/coils { complete_coils }
 import ./rules/perch { Perch }
-import ./toss_helpers { aim_of, low_miss, take_turn, take_turns, toss_to_rest }
+import ./toss_helpers { aim_of, low_miss, take_turn, take_turns }
 
 test "Robin's best toss reaches each branch of each perch in each garden, side on" {
   set_time_limit(120s)
@@ -21,30 +19,10 @@ test "Robin's best toss reaches each branch of each perch in each garden, side o
   }
 }
 
-fn wins(aim: Aim, branches: [Branch], target: Size) -> Bool {
-  var yard = Yard(branches)
-  toss_to_rest(edit yard, aim)
-  yard.scores[0].branch == target
-    and complete_coils(yard.snakes[0].body.beads, [branches[target]]) > 0
-}
-
-// Tries arcs through the branch, side on at first, and then with other tumbles.
-fn can_be_won(branches: [Branch], target: Size) -> Bool {
-  angles: List<Degrees> = [48, 60, 36, 66, 54, 42, 30, 70]
-  [0, -2, 2, -4, 4, -8, 8, -12, 12].any(more => angles.any(degrees => {
-    arc = arc_through(branches[target], degrees)
-    aim = side_on(arc, seconds_to(arc, branches[target]))
-    wins(Aim { ..aim, tumble: min(aim.tumble + more, 24) }, branches, target)
-  }))
-}
-
-test "every branch of each empty tree in every garden can be won" {
-  set_time_limit(300s)
-  perch = each(Perch.all)
-  for garden in 1..=100 {
-    branches = branches_in(garden, perch)
-    for target in 0..branches.size { expect can_be_won(branches, target) }
-  }
+// The gardens' tests start from this in looking for a toss that wins a branch.
+pub fn side_on_through(target: Branch, degrees: Degrees) -> Aim {
+  arc = arc_through(target, degrees)
+  side_on(arc, seconds_to(arc, target))
 }
 
 test "Robin goes after the other side's snakes, and spares its own" {

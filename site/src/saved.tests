@@ -26,6 +26,20 @@ test "a solo game's score is kept only if it's the best, and is there after a re
   expect tab.texts(css(".modes .best")) == ["Your best is 21.", "Your best is {best}."]
 }
 
+test "a whole game against Robin ends, and the best score is the player's own" {
+  set_time_limit(240s)
+  tab = open_game(mode: "Against Robin")
+  while not tab.is_visible("Play again") {
+    if tab.is_visible("Next round") { tab.click("Next round") }
+    if can_toss(tab) { tab.click("Toss") }
+    wait(2s)
+  }
+
+  [yours, robins] = tab.texts(css(".banked")) else panic("there should be two cards")
+  expect yours != "0" and yours != robins
+  expect tab.texts(css(".best")) == ["Your best is {yours}."]
+}
+
 test "a damaged save counts as no best score" {
   tab = open_game()
   tab.store(:local, first_save_key, `{"best_solo":-4}`)

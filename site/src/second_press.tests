@@ -1,7 +1,9 @@
-// What a second press can do soon after a toss. Each game here tosses 15 0 -24, which is called at
-// 0.4 seconds, as soon as any toss is.
-import test_tabs { BrowserTab, css, wait }
-import ./page_helpers { can_toss, let_go, miss, open_game }
+// What a second press, or a key that's held, can do after a toss. Most games here toss 15 0 -24,
+// which is called at 0.4 seconds, as soon as any toss is.
+import test_tabs { BrowserTab, becomes_true, css, wait }
+import ./page_helpers {
+  can_toss, chips, let_go, miss, news, open_game, shows_snake_in_hand, side_up,
+}
 
 with test_tabs
 
@@ -52,6 +54,38 @@ test "nothing tosses for three quarters of a second, then or later, and anything
   }
 }
 
+test "a slow double click or key press doesn't toss the other player's snake" {
+  set_time_limit(120s)
+  tab = open_game()
+  tab.set_frame_rate(20)
+  let_go(tab, 15, 0, -24)
+  wait(500ms)
+  expect news(tab) == "Gold’s snake ends on the lawn." and side_up(tab) == "Berry"
+  expect shows_snake_in_hand(tab)
+  if each(true, false) { tab.click("Toss") } else { tab.press("space") }
+  wait(5s)
+  expect chips(tab) == ["0"] and side_up(tab) == "Berry" and can_toss(tab)
+}
+
+test "a second click after a whole second tosses the other player's snake" {
+  tab = open_game()
+  let_go(tab, 15, 0, -24)
+  wait(1s)
+  tab.click("Toss")
+  wait(5s)
+  expect chips(tab) == ["0", "4"] and side_up(tab) == "Gold"
+}
+
+test "Space tosses only one snake, whether it's pressed twice or held down" {
+  tab = open_game()
+  tab.press("space")
+  tab.key_down("space")
+  expect becomes_true(20s, () => news(tab) != "")
+  tab.key_repeat("space")
+  tab.key_up("space")
+  expect can_toss(tab) and tab.count(css(".thrown")) == 1
+}
+
 test "a key that's pressed twice for the last toss leaves the result to be read" {
   set_time_limit(180s)
   key = each("space", "enter")
@@ -63,6 +97,22 @@ test "a key that's pressed twice for the last toss leaves the result to be read"
     expect tab.is_focused(button)
     tab.press(key)
     wait(200ms)
+    expect tab.is_visible(button)
+    tab.press(key)
+    expect not tab.is_visible(button) and can_toss(tab)
+  }
+}
+
+test "a key that's held through a round's last toss leaves the result up, until it's pressed again" {
+  set_time_limit(180s)
+  key = each("space", "enter")
+  tab = open_game()
+  for button in ["Next round", "Next round", "Play again"] {
+    miss(tab, 5)
+    tab.key_down(key)
+    expect becomes_true(20s, () => tab.is_visible(button))
+    tab.key_repeat(key)
+    tab.key_up(key)
     expect tab.is_visible(button)
     tab.press(key)
     expect not tab.is_visible(button) and can_toss(tab)

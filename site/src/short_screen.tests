@@ -2,6 +2,7 @@
 import test_tabs { BoundingBox, BrowserTab, becomes_true, css, wait }
 import ./checkpoint { Checkpoint }
 import ./game { Game }
+import ./gardens { Garden }
 import ./mode { Mode }
 import ./page_helpers { blank_tab, chips, news, open_game, restore, sliders, toss }
 import ./toss_helpers { low_miss, take_turn }
@@ -70,8 +71,8 @@ const longest_news = "Berry’s snake is coiled on the 2, but more of its weight
   + "It scores 5: 3 for the branch, and 2 coils."
   + " Berry’s second snake is knocked down, and loses 10.".repeat(5)
 
-fn after_misses(mode: Mode, count: Int) -> Checkpoint {
-  var game = Game(mode == :solo, 1)
+fn after_misses(mode: Mode, count: Int, garden: Garden = 1) -> Checkpoint {
+  var game = Game(mode == :solo, garden)
   for _ in 0..count {
     game.start_next_round()
     take_turn(edit game, low_miss)
@@ -110,6 +111,19 @@ test "a summary opens with its heading and buttons in sight, and the garden wher
       tab.resize(width, height)
       expect is_in_sight(tab, ".summary :is(h2, button)") and not has_garden_slid(tab)
     }
+  }
+}
+
+test "the final result's buttons fit, under the longest heading that a garden has" {
+  tab = blank_tab()
+  finished = after_misses(:solo, 18, garden: 100)
+  restore(tab, Checkpoint { ..finished, news: "Your snake ends on the lawn." })
+  for (width, height) in [(320, 560), (667, 375), (1000, 860)] {
+    tab.resize(width, height)
+    wait(200ms)
+    (button, stage) = (tab.bounding_box("Next garden"), tab.bounding_box(css(".stage")))
+    expect button.y + button.height <= stage.y + stage.height
+    expect not tab.overflows_horizontally(css(".summary"))
   }
 }
 

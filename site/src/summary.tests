@@ -1,4 +1,4 @@
-import test_tabs { css, wait }
+import test_tabs { css }
 import ./page_helpers {
   can_toss, color_of, heading, is_bark, miss, news, open_game, open_page, toss,
 }
@@ -47,14 +47,6 @@ test "after garden 100, Play again stays there, and Next garden goes on to garde
   for _ in 0..2 {
     expect heading(twin) == "Garden 100 / Round 1 of 3 · The Apple Tree / You"
     twin.reload()
-  }
-
-  for (width, height) in [(320, 560), (667, 375), (1000, 860)] {
-    tab.resize(width, height)
-    wait(200ms)
-    (button, stage) = (tab.bounding_box("Next garden"), tab.bounding_box(css(".stage")))
-    expect button.y + button.height <= stage.y + stage.height
-    expect not tab.overflows_horizontally(css(".summary"))
   }
 
   tab.click("Next garden")
