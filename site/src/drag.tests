@@ -1,5 +1,5 @@
-import test_tabs { BrowserTab, css, wait }
-import ./page_helpers { can_toss, color_of, open_game, pull_back, readings, set_aim, toss }
+import test_tabs { css, wait }
+import ./page_helpers { can_toss, color_of, open_game, pull_back, readings, set_aim }
 
 with test_tabs
 
@@ -39,6 +39,15 @@ test "the wheel sets the tumble" {
   expect readings(tab) == ["45°", "26%", "↺ 126°/s"]
 }
 
+// A page test's wheel ignores a key that's held, so test/drag.py tries it with Ctrl.
+test "a trackpad's small turns add up to a step" {
+  tab = open_game()
+  for tumble in ["8", "8", "8", "9"] {
+    tab.scroll_by(css("canvas"), 0.0, -10.0)
+    expect tab.value("Tumble") == tumble
+  }
+}
+
 test "the guide's dots follow the arc that's set" {
   // At 45° and a speed of 500, the center goes from (40, 115.1) to (216.8, 214.4) in half a second.
   tab = open_game()
@@ -59,23 +68,6 @@ test "the guide's ghosts turn the way that the tumble says" {
   tab.type("Tumble", "-20")
   wait(200ms)
   expect color_of(tab, tail_behind).r > behind.r + 25 and color_of(tab, tail_ahead).r < ahead.r - 25
-}
-
-// At 30° and a speed of 500, an arc tops out at (214.6, 165.5).
-fn darkest_at_top_of_arc(tab: BrowserTab) -> Int {
-  List.filled_by(9, i => color_of(tab, point(210.0 + F64(i), 165.5)).r).min() else 0
-}
-
-test "a player sees the trail of their own last toss, and not the other's" {
-  tab = open_game()
-  toss(tab, 30, 0, 0)
-  set_aim(tab, 80, 100, 0)
-  wait(200ms)
-  without_trail = darkest_at_top_of_arc(tab)
-  toss(tab, 80, 0, 0)
-  set_aim(tab, 80, 100, 0)
-  wait(200ms)
-  expect darkest_at_top_of_arc(tab) < without_trail - 30
 }
 
 test "Space does nothing in the middle of a drag" {

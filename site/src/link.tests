@@ -36,6 +36,16 @@ test "an address with anything but a whole number from 1 to 100 names no garden"
   expect tab.address() == "/?garden=1" and not is_new_game_open(tab)
 }
 
+test "a garden's number may begin with zeros, in the address and in New game" {
+  tab = open_page(address: "/?garden=007")
+  expect heading(tab) == "Garden 7 / Round 1 of 3 · The Apple Tree / You / Robin"
+  expect tab.address() == "/?garden=7"
+  tab.click("New game")
+  tab.type("Garden", "0100")
+  tab.click("Solo")
+  expect heading(tab) == "Garden 100 / Round 1 of 3 · The Apple Tree / You"
+}
+
 test "a link shows each fresh browser the same tree, with its numbers rising from the hand" {
   set_time_limit(120s)
   tab = open_page(address: "/?garden=42", browser: each("mine", "my friend's"))

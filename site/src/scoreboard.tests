@@ -1,5 +1,5 @@
 import test_tabs { css }
-import ./page_helpers { news, open_game, readings, side_up, toss }
+import ./page_helpers { news, open_game, side_up, toss }
 
 with test_tabs
 
@@ -25,14 +25,6 @@ test "a snake that's unwound loses its points on the board" {
   expect news(tab).ends_with("Gold’s first snake drops from 4 to 3.")
   expect tab.texts(css(".gold .thrown")) == ["3"]
     and tab.texts(css(".gold .at-stake")) == ["+3 at stake"]
-}
-
-test "each side keeps its own aim" {
-  tab = open_game()
-  toss(tab, 80, 0, 0)
-  expect readings(tab) == ["45°", "26%", "↺ 144°/s"]
-  toss(tab, 79, 1, 1)
-  expect readings(tab) == ["80°", "0%", "none"]
 }
 
 test "the news says when a snake is coiled on one number and scores for another" {

@@ -2,7 +2,7 @@
 // which is called at 0.4 seconds, as soon as any toss is.
 import test_tabs { BrowserTab, becomes_true, css, wait }
 import ./page_helpers {
-  can_toss, chips, let_go, miss, news, open_game, shows_snake_in_hand, side_up,
+  can_toss, chips, let_go, miss, news, open_game, pull_back, shows_snake_in_hand, side_up, sliders,
 }
 
 with test_tabs
@@ -74,6 +74,19 @@ test "a second click after a whole second tosses the other player's snake" {
   tab.click("Toss")
   wait(5s)
   expect chips(tab) == ["0", "4"] and side_up(tab) == "Gold"
+}
+
+test "a drag that's begun too soon to toss still does, if it's let go late enough" {
+  tab = open_game()
+  let_go(tab, 15, 0, -24)
+  wait(500ms)
+  pull_back(tab)
+  expect sliders(tab) == "37 71 8" and not can_toss(tab)
+  wait(500ms)
+  tab.pointer_up()
+  expect becomes_true(20s, () => news(tab) != "")
+  expect news(tab) == "Berry’s snake scores 5: 2 for the branch, and 3 coils."
+  expect sliders(tab) == "15 0 -24"
 }
 
 test "Space tosses only one snake, whether it's pressed twice or held down" {

@@ -1,6 +1,6 @@
-import test_tabs { css }
+import test_tabs { becomes_true, css, role }
 import ./page_helpers {
-  can_toss, color_of, heading, is_bark, miss, news, open_game, open_page, toss,
+  can_toss, color_of, heading, is_bark, miss, news, open_game, open_page, side_up, sliders, toss,
 }
 import ./rules/plane { point }
 
@@ -55,4 +55,27 @@ test "after garden 100, Play again stays there, and Next garden goes on to garde
     expect tab.address() == "/?garden=1" and can_toss(tab)
     tab.reload()
   }
+}
+
+test "level sides swap and tie, each tree is described, and Next garden keeps the players" {
+  set_time_limit(180s)
+  tab = open_game(garden: 41)
+  for (picture, next_news) in [
+    ("The Apple Tree, with branches worth 1, 2, 3", some("Berry’s toss opens round 2.")),
+    ("The Leaning Willow, with branches worth 1, 2, 2, 4", some("Gold’s toss opens round 3.")),
+    ("The Old Oak, with branches worth 1, 2, 3, 4, 5", none),
+  ] {
+    expect tab.name_of(role(:img)) == picture
+    for _ in 0..6 { toss(tab, 15, 0, 0) }
+    if next_news is none { break }
+    tab.click("Next round")
+    expect news(tab) == next_news
+  }
+
+  expect tab.is_visible("It’s a tie at 0 each") and tab.count(css(".best")) == 0
+  tab.click("Next garden")
+  expect heading(tab) == "Garden 42 / Round 1 of 3 · The Apple Tree / Gold / Berry"
+  expect tab.address() == "/?garden=42"
+  expect side_up(tab) == "Gold" and sliders(tab) == "45 26 8"
+  expect becomes_true(750ms, () => can_toss(tab))
 }

@@ -1,5 +1,5 @@
 """Drives the built page in Chromium, for what a page test can't show: the pages that a browser
-keeps for Back, real workers, and a real clock."""
+keeps for Back, sound, the window's focus, the right button, real workers, and a real clock."""
 import contextlib
 import fcntl
 import functools
@@ -97,14 +97,16 @@ class Tab:
     def texts(self, selector):
         return self.run(f"[...document.querySelectorAll({selector!r})].map(it => it.textContent)")
 
+    def mouse(self, kind, x, y, button="left"):
+        self.call("Input.dispatchMouseEvent", type=kind, button=button, clickCount=1, x=x, y=y)
+
     def click(self, label):
         button = f"""[...document.querySelectorAll('button')]
             .find(it => (it.ariaLabel ?? it.textContent) == {label!r})"""
         self.wait_for(button)
         box = self.run(f"{button}.getBoundingClientRect().toJSON()")
         for kind in ["mousePressed", "mouseReleased"]:
-            self.call("Input.dispatchMouseEvent", type=kind, button="left", clickCount=1,
-                      x=box["x"] + box["width"] / 2, y=box["y"] + box["height"] / 2)
+            self.mouse(kind, box["x"] + box["width"] / 2, box["y"] + box["height"] / 2)
 
     def start_game(self, mode):
         self.click("New game")
