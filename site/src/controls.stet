@@ -1,6 +1,6 @@
 // The sliders and the button under the garden.
 import ./keys
-import ./physics/aim { Aim, Tumble }
+import ./physics/aim { Aim, least_degrees, most_degrees, most_power, most_tumble }
 import ./play
 
 pub view Controls() {
@@ -9,8 +9,8 @@ pub view Controls() {
       <Slider
         label="Arc"
         reading="{play.aim.degrees}°"
-        least={15}
-        most={80}
+        least={least_degrees}
+        most={most_degrees}
         setting={play.aim.degrees}
         on.slide={play.set_aim(Aim { ..play.aim, degrees: value })}
       />
@@ -18,15 +18,15 @@ pub view Controls() {
         label="Power"
         reading="{play.aim.power}%"
         least={0}
-        most={100}
+        most={most_power}
         setting={play.aim.power}
         on.slide={play.set_aim(Aim { ..play.aim, power: value })}
       />
       <Slider
         label="Tumble"
         reading={describe_tumble(play.aim)}
-        least={-24}
-        most={24}
+        least={-most_tumble}
+        most={most_tumble}
         setting={play.aim.tumble}
         on.slide={play.set_aim(Aim { ..play.aim, tumble: value })}
       />

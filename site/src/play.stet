@@ -133,11 +133,7 @@ pub fn start_next_round() {
 pub fn set_aim(chosen: Aim) { @aims[Int(@aimer)] = chosen }
 
 pub fn nudge_aim(degrees: Int = 0, power: Int = 0, tumble: Int = 0) {
-  set_aim(Aim {
-    degrees: (@aim.degrees + degrees).clamp(15, 80),
-    power: (@aim.power + power).clamp(0, 100),
-    tumble: (@aim.tumble + tumble).clamp(-24, 24),
-  })
+  set_aim(@aim.nudged(degrees: degrees, power: power, tumble: tumble))
 }
 
 pub fn toss() {

@@ -3,7 +3,7 @@
 import math { pi }
 import random { Rng }
 import ./game { Game }
-import ./physics/aim { Aim, Degrees, hand }
+import ./physics/aim { Aim, Degrees, hand, most_power }
 import ./rules/perch { Branch }
 import ./rules/plane { distance }
 import ./rules/scorecard { tosses_per_round }
@@ -19,11 +19,7 @@ pub fn choose(game: Game, edit rng: Rng) -> Aim {
   appeals = List.filled_by(game.yard.branches.size, i => appeal(game, i))
   target = rng.weighted(appeals) else panic("a perch has no branches")
   best = aim_at(game.yard.branches[target], game.yard.branches)
-  Aim {
-    ..best,
-    power: (best.power + rng.between(-8, 8)).clamp(0, 100),
-    tumble: (best.tumble + rng.between(-2, 2)).clamp(-24, 24),
-  }
+  best.nudged(power: rng.between(-8, 8), tumble: rng.between(-2, 2))
 }
 
 // Robin likes a rich branch, and one where the other side has points to lose, and spares its own.
@@ -51,7 +47,7 @@ fn aim_at(target: Branch, branches: [Branch]) -> Aim {
 }
 
 fn arc_through(target: Branch, degrees: Degrees) -> Aim {
-  arcs = List.filled_by(101, power => Aim { degrees, power, tumble: 0 })
+  arcs = List.filled_by(most_power + 1, power => Aim { degrees, power, tumble: 0 })
   arcs.min_by(arc => error_at(arc, target)) else panic("there are no powers")
 }
 
@@ -80,5 +76,5 @@ fn room(aim: Aim, target: Branch, branches: [Branch]) -> F64 {
 fn side_on(aim: Aim, seconds: F64) -> Aim {
   course = aim.center_after(seconds + 0.01) - aim.center_after(seconds)
   turns = (course.y.atan2(course.x) + pi) / (2.0 * pi)
-  Aim { ..aim, tumble: (turns / seconds * 20.0).round().to_int_clamped(-24, 24) }
+  aim.turning_at(turns / seconds)
 }

@@ -29,3 +29,12 @@ test "backspin swings the head forward first" {
   pose = Aim { tumble: 20 }.pose_after(0.25)
   expect (pose[head].x - pose[tail].x).is_near(200.0, 0.001)
 }
+
+test "an aim stops at each of its limits" {
+  expect Aim.nearest(14, -1, -25) == Aim { degrees: 15, power: 0, tumble: -24 }
+  expect Aim.nearest(81, 101, 25) == Aim { degrees: 80, power: 100, tumble: 24 }
+  expect Aim { degrees: 79, power: 7, tumble: 0 }.nudged(degrees: 2, tumble: -3)
+    == Aim { degrees: 80, power: 7, tumble: -3 }
+}
+
+expect Aim {}.turning_at(0.53).tumble == 11 and Aim {}.turning_at(-2.0).tumble == -24

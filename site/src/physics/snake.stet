@@ -1,6 +1,6 @@
 // A snake that has been thrown: the physics that proposes its moves, and the Body that takes them.
 import json { Json }
-import ../rules/body { Body, is_safe_move }
+import ../rules/body { Body, is_safe_move, link_length }
 import ../rules/holders { Lifts }
 import ../rules/perch { Branch }
 import ../rules/plane { Point, point, squared_distance }
@@ -10,6 +10,9 @@ import ./rope { Rope, masses }
 
 // The share of its speed that a snake keeps when a move is refused.
 const speed_kept = 0.8
+
+// A snake that comes to rest with all of it within nine links of the lawn has fallen.
+const fallen_height = 9.0 * link_length
 
 // A snake that's asleep stays exactly as it is until another comes up to it. One that has fallen
 // lies to the side on the lawn, where nothing reaches it.
@@ -44,7 +47,7 @@ pub fn Snake.thrown(aim: Aim, branches: [Branch]) -> Snake {
 
 pub fn Snake.is_awake(self) -> Bool { @state == :awake }
 
-pub fn Snake.is_low(self) -> Bool { @body.beads.all(bead => bead.y < 45.0) }
+pub fn Snake.is_low(self) -> Bool { @body.beads.all(bead => bead.y < fallen_height) }
 
 pub fn Snake.meet_scenery(edit self) {
   for i, branch in @body.branches {

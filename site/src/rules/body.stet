@@ -2,13 +2,12 @@
 // or take it through a branch. The page draws and scores nothing but Bodies.
 import json { Json }
 import ./perch { Branch }
-import ./plane { Point, between, squared_distance }
+import ./plane { Point, squared_distance }
 
 // A snake is a chain of beads, from its head at 0 to the tip of its tail.
 pub const link_count = 40
 pub const bead_count = link_count + 1
 pub const link_length = 5.0
-pub const snake_length = link_length * F64(link_count)
 
 // A link may give by 3%.
 const longest_link = 5.15
