@@ -69,5 +69,5 @@ test "a toss that's played out from any moment ends just as one that's ticked th
   }
 
   expect endings.size > 1 and endings.all(ending => ending == game)
-  expect game.yard.has_touched_lawn and game.has_missed() == is_miss
+  expect game.yard.landing.has_touched_lawn and game.has_missed() == is_miss
 }

@@ -201,7 +201,7 @@ pub fn advance(seconds: F64) {
     @game.tick()
 
     // Keeping up with a tangle would make each frame later than the last, so it's shown slower.
-    if @game.yard.has_touched_lawn and Clock.monotonic() >= began + longest_catching_up {
+    if @game.yard.landing.has_touched_lawn and Clock.monotonic() >= began + longest_catching_up {
       @spare_seconds = 0.0
     }
   }

@@ -17,19 +17,19 @@ pub fn call_any_miss(edit game: Game, edit ahead: Game, deadline: MonotonicTime)
   claim before Game.tick(_) { last Clock.monotonic returned now and now < deadline }
 
   // Nothing is cut short before the lawn is touched, and nor is a snake that scores.
-  claim identical(game, old game) or (old game.yard.has_touched_lawn and game.has_missed())
+  claim identical(game, old game) or (old game.yard.landing.has_touched_lawn and game.has_missed())
 
   // A miss that's known is called at once.
   spec is_known =
     old ahead.has_missed() and old ahead.yard.ticks_since_toss >= old game.yard.ticks_since_toss
-  claim if old game.yard.has_touched_lawn and is_known { identical(game, old ahead) }
+  claim if old game.yard.landing.has_touched_lawn and is_known { identical(game, old ahead) }
 
   // A call gives no snake back, and stays at the same tree.
   claim if is_same_toss(old game, old ahead) {
     is_same_toss(game, old game) and is_same_toss(ahead, old game)
   }
 
-  if not game.yard.has_touched_lawn { return }
+  if not game.yard.landing.has_touched_lawn { return }
   if ahead.yard.ticks_since_toss < game.yard.ticks_since_toss { ahead = copy game }
   for _ in 0..ticks_per_frame {
     if Clock.monotonic() >= deadline { break }

@@ -8,7 +8,7 @@ fn frames_on_lawn(edit game: Game, answer_at: Int?, to_spare: Duration) -> Int {
   answer = game.played_out()
   var ahead = copy game, frame = 0, on_lawn = 0
   while game.phase == :moving {
-    if game.yard.has_touched_lawn { on_lawn += 1 }
+    if game.yard.landing.has_touched_lawn { on_lawn += 1 }
     if answer_at == frame { ahead = copy answer }
     for _ in 0..8 { game.tick() }
     call_any_miss(edit game, edit ahead, Clock.monotonic() + to_spare)
@@ -41,11 +41,12 @@ test "a round goes as if no miss were called, whenever the worker answers, on an
       // This one is watched to the end, a frame at a time.
       var watched = copy game, flying = 0, slithering = 0
       while watched.phase == :moving {
-        if watched.yard.has_touched_lawn { slithering += 1 } else { flying += 1 }
+        if watched.yard.landing.has_touched_lawn { slithering += 1 } else { flying += 1 }
         for _ in 0..8 { watched.tick() }
       }
 
-      is_miss = watched.yard.has_touched_lawn and watched.yard.scores[before.size].points() == 0
+      is_miss =
+        watched.yard.landing.has_touched_lawn and watched.yard.scores[before.size].points() == 0
       for answer_at in [some(0), some(rng.below(200)), none] {
         var called = copy game
         frames = frames_on_lawn(edit called, answer_at, time_per_frame)

@@ -19,8 +19,8 @@ pub fn shot_of_latest_toss(yard: Yard) -> Shot {
 
 // How many seconds of the game pass in a real one.
 pub fn pace(yard: Yard) -> F64 {
-  since_landing = yard.seconds_since_landing() else return 1.0
+  since_contact = yard.seconds_since_contact() else return 1.0
   if yard.snakes.all(snake => not snake.is_awake() or snake.is_low()) { return 3.0 }
   slowest = if shot_of_latest_toss(yard) == whole_garden { 1.0 } else { 0.4 }
-  (0.4 + (since_landing - 0.5) * 1.1).clamp(slowest, 2.0)
+  (0.4 + (since_contact - 0.5) * 1.1).clamp(slowest, 2.0)
 }

@@ -5,7 +5,7 @@ fn just_landed(aim: Aim) -> Yard {
   var yard = Yard(Perch.apple.original_branches())
   yard.toss(aim)
   expect pace(yard) == 1.0 and shot_of_latest_toss(yard) == whole_garden
-  while (yard.seconds_since_landing() else 0.0) < 0.4 { yard.tick() }
+  while (yard.seconds_since_contact() else 0.0) < 0.4 { yard.tick() }
   yard
 }
 

@@ -9,6 +9,7 @@ import ../rules/plane { Point }
 import ../rules/scoring { Holder, Resting, Score }
 import ./aim { Aim }
 import ./jaws
+import ./landing { Landing }
 import ./rope { step_seconds }
 import ./snake { Snake, Snapshot, at_most_woken, moved_safely, one_was_thrown, same_bodies }
 import ./tangle { Tangle }
@@ -37,9 +38,6 @@ const strict_ticks = 12 * ticks_per_second
 // By now `allowed_movement` is more than a Body can go in one watch, so any snake passes for still.
 const most_ticks = 24 * ticks_per_second
 
-// The tree's snakes count as part of it.
-pub type Touch = lawn | tree
-
 pub type Yard {
   pub readonly branches: List<Branch>,
   pub readonly snakes: List<Snake> = [],
@@ -53,11 +51,15 @@ pub type Yard {
   last_seen: Snapshot = Snapshot.of([]),
   has_stirred: Bool = false,
   pub readonly ticks_since_toss: Int = 0,
-  ticks_since_landing: Int? = none,
 
-  // What the latest snake touched first, and whether any part of it has touched the lawn.
-  pub readonly first_touch: Touch? = none,
-  pub readonly has_touched_lawn: Bool = false,
+  // This starts when any snake that's awake touches anything. So it can start while the latest is
+  // still in the air, since passing near a snake wakes it, and that one is touching its branch.
+  // It has to stay that way: the air's drag goes by it, so starting it at the landing would change
+  // how tosses end, even one that a browser has kept and will fly again.
+  ticks_since_contact: Int? = none,
+
+  // Use this to ask whether the latest snake has landed, or on what. The physics never reads it.
+  pub readonly landing: Landing = :not_yet,
 }
   // The branches that a snake is kept out of are the yard's own.
   claim every snake in @snakes { snake.body.branches == @branches }
@@ -85,13 +87,13 @@ pub type Yard {
   // No toss starts with jaws joining a fallen snake to another.
   claim if @snakes.all(snake => not snake.is_awake()) { jaws.bites_are_in_play(@snakes) }
 
-// Only a yard that's at rest is saved, and the next toss starts these five afresh.
+// Only a yard that's at rest is saved, and the next toss starts the skipped fields afresh.
 pub Yard is Json {
   skip tangle
   skip last_seen
   skip has_stirred
-  skip first_touch
-  skip has_touched_lawn
+  skip landing
+  ticks_since_contact as "ticks_since_landing"
 }
 
 spec fn follows_its_holder(score: Score, scores: [Score]) -> Bool {
@@ -116,20 +118,19 @@ pub fn Yard.is_at_rest(self) -> Bool { not @snakes.any(snake => snake.is_awake()
 pub fn Yard.seconds_since_toss(self) -> F64 { F64(@ticks_since_toss) * tick_seconds }
 
 // It's none until the latest snake touches something, or comes near enough to wake another.
-pub fn Yard.seconds_since_landing(self) -> F64? {
-  @ticks_since_landing.map(ticks => F64(ticks) * tick_seconds)
+pub fn Yard.seconds_since_contact(self) -> F64? {
+  @ticks_since_contact.map(ticks => F64(ticks) * tick_seconds)
 }
 
 pub fn Yard.toss(edit self, aim: Aim) {
   require @is_at_rest()
   claim one_was_thrown(old @snakes, @snakes) and identical(@branches, old @branches)
-  claim not @has_touched_lawn
+  claim not @landing.has_touched_lawn
 
   @snakes.push(Snake.thrown(aim, @branches))
   @ticks_since_toss = 0
-  @ticks_since_landing = none
-  @first_touch = none
-  @has_touched_lawn = false
+  @ticks_since_contact = none
+  @landing = :not_yet
   @start_watching()
 }
 
@@ -169,6 +170,7 @@ pub fn Yard.tick(edit self) {
   @propose_moves()
   @commit_moves()
   @count_tick()
+  @note_landing()
   @has_stirred = @has_stirred or not @last_seen.still_fits(@snakes, @allowed_movement())
   if @ticks_since_toss % ticks_per_watch != 0 { return }
   if @ticks_since_toss == most_ticks {
@@ -205,17 +207,16 @@ fn Yard.commit_moves(edit self) {
 
 fn Yard.count_tick(edit self) {
   @ticks_since_toss += 1
-  if @ticks_since_landing is some(ticks) {
-    @ticks_since_landing = ticks + 1
+  if @ticks_since_contact is some(ticks) {
+    @ticks_since_contact = ticks + 1
   } else if @snakes.any(snake => snake.lifts.is_touching()) {
-    @ticks_since_landing = 0
+    @ticks_since_contact = 0
   }
+}
 
+fn Yard.note_landing(edit self) {
   latest = @snakes.last() else return
-  if latest.lifts.lawn > 0.0 { @has_touched_lawn = true }
-  if @first_touch is none and latest.lifts.is_touching() {
-    @first_touch = if @has_touched_lawn { :lawn } else { :tree }
-  }
+  @landing = @landing.after(latest.lifts)
 }
 
 fn Yard.step(edit self) {
@@ -248,10 +249,10 @@ fn Yard.step(edit self) {
   }
 }
 
-// Snakes whirl freely for a second. After that the air thickens round those that have landed, or
-// they would swing for minutes.
+// Snakes whirl freely for a second from the first contact. After that the air thickens round those
+// that are touching something, or they would swing for minutes.
 fn Yard.drag(self) -> F64 {
-  (((@seconds_since_landing() else 0.0) - 1.0) * 4.0).clamp(0.0, 4.5)
+  (((@seconds_since_contact() else 0.0) - 1.0) * 4.0).clamp(0.0, 4.5)
 }
 
 // A tangle that still trembles after twelve seconds is judged ever more kindly, so a toss always

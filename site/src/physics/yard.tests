@@ -100,7 +100,7 @@ test "the lawn is first touched as the latest snake reaches it, and that isn't f
   var yard = Yard(Perch.apple.original_branches())
   if each(false, true) { toss_to_rest(edit yard, aim_of(20, 0, 0)) }
   yard.toss(next)
-  while not yard.has_touched_lawn {
+  while not yard.landing.has_touched_lawn {
     expect clearance(yard) > 0.0
     yard.tick()
   }
@@ -108,13 +108,15 @@ test "the lawn is first touched as the latest snake reaches it, and that isn't f
   expect clearance(yard) < 0.1 and yard.seconds_since_toss().is_near(seconds, 0.05)
   while not yard.is_at_rest() {
     yard.tick()
-    expect yard.has_touched_lawn
+    expect yard.landing.has_touched_lawn
   }
 }
 
 test "a snake that stays in the tree hasn't touched the lawn, though it knocks another there" {
   yard = yard_after(:apple, [aim_of(45, 26, -12), aim_of(28, 36, -12)])
-  expect yard.snakes[0].state == :fallen and points(yard) == [0, 1] and not yard.has_touched_lawn
+  expect yard.snakes[0].state == :fallen
+    and points(yard) == [0, 1]
+    and not yard.landing.has_touched_lawn
 }
 
 test "a later snake lands where a fallen one lies, as if it weren't there" {
