@@ -6,6 +6,20 @@ import ./rules/plane { point }
 
 with test_tabs
 
+test "a checkpoint keeps what each side tossed, and a new round forgets only the trails" {
+  (thrown, untried) = (Aim { degrees: 20 }, Aim { degrees: 70 })
+  var both = Aims()
+  both.set(:berry, thrown)
+  both.note_toss(:berry)
+  both.set(:berry, untried)
+  restored = Aims.restored(both.tossed(), both.trails())
+  expect restored.of(:berry) == SideAim { next: thrown, tossed: thrown, trail: thrown }
+  expect restored.of(:gold) == SideAim {}
+
+  both.clear_trails()
+  expect both.of(:berry) == SideAim { next: untried, tossed: thrown, trail: none }
+}
+
 test "each side keeps its own aim" {
   tab = open_game()
   toss(tab, 80, 0, 0)

@@ -23,12 +23,16 @@ pub data Checkpoint {
   toss: Aim? = none,
   news: Text,
 
-  // Each side's last toss of the game, and of this round.
-  aims: [Aim; 2],
-  last_tosses: [Aim?; 2] = [none, none],
+  // Each side's last toss of the game, and of this round. An aim that wasn't tossed isn't kept.
+  tossed_aims: [Aim; 2],
+  trails: [Aim?; 2] = [none, none],
 }
 
-Checkpoint is Json { is_saved = true }
+Checkpoint is Json {
+  is_saved = true
+  tossed_aims as "aims"
+  trails as "last_tosses"
+}
 
 pub fn write(checkpoint: Checkpoint) -> Text { with_checksum(json.encode(checkpoint)) }
 

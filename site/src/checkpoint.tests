@@ -9,7 +9,7 @@ fn checkpoint_of(game: Game) -> Checkpoint {
     rivals_seed: 1,
     game,
     news: "Gold’s toss.",
-    aims: [low_coil, Aim {}],
+    tossed_aims: [low_coil, Aim {}],
   }
 }
 

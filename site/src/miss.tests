@@ -73,7 +73,7 @@ test "Robin's misses are called too" {
   // With this luck, Robin misses its first toss.
   rivals_seed = u32(37)
   flight = time_to_lawn(game, rival.next_aim(game, rivals_seed)) else panic("Robin doesn't miss")
-  kept = Checkpoint { mode: :rival, rivals_seed, game, news: "", aims: [Aim {}; 2] }
+  kept = Checkpoint { mode: :rival, rivals_seed, game, news: "", tossed_aims: [Aim {}; 2] }
 
   tab = blank_tab()
   tab.set_frame_rate(30)

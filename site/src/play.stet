@@ -1,5 +1,6 @@
 // The game that's being played, and what the player can do to it.
 import worker
+import ./aims { Aims, first_aim }
 import ./art/director
 import ./checkpoint { Checkpoint }
 import ./cues
@@ -19,9 +20,6 @@ import ./saved
 import ./sound
 import ./umpire
 
-// This one coils round the lowest branch in garden 1, so that a first toss shows what's possible.
-const first_aim = Aim { degrees: 45, power: 26, tumble: 8 }
-
 const first_news =
   "Drag anywhere and let go to toss. Meet a branch side on, and the snake will coil."
 
@@ -31,12 +29,8 @@ const longest_catching_up = 20ms
 pub var mode = Mode.rival
 pub var game = Game(false, 1)
 pub var news: Text = first_news
+var side_aims = Aims()
 
-// Each side keeps its own aim, to improve on at its next turn. A reload goes back to the aim that
-// it last tossed with, and its last toss at this perch is shown as a trail.
-var aims = [first_aim, first_aim]
-var tossed_aims = [first_aim, first_aim]
-var last_tosses: [Aim?; 2] = [none, none]
 pub var rivals_aim = first_aim
 var rivals_seed = new_seed()
 
@@ -74,8 +68,8 @@ pub live can_toss = @is_players_turn and not @has_just_tossed
 
 // The side that the sliders belong to, which is never Robin's.
 pub live aimer: Side = if @mode == :friends { @game.next_thrower() } else { :gold }
-pub live aim = @aims[Int(@aimer)]
-pub live last_toss = @last_tosses[Int(@aimer)]
+pub live aim = @side_aims.of(@aimer).next
+pub live trail = @side_aims.of(@aimer).trail
 
 fn new_seed() -> u32 { u32(Random.below(1_000_000_000)) }
 
@@ -87,7 +81,7 @@ pub fn restore_game(linked: Garden?) {
     :damaged => @news = "The last game couldn’t be restored, so this is a new one."
     :game(kept) => {
       (@mode, @rivals_seed, @game, @news) = (kept.mode, kept.rivals_seed, kept.game, kept.news)
-      (@aims, @tossed_aims, @last_tosses) = (kept.aims, kept.aims, kept.last_tosses)
+      @side_aims = Aims.restored(kept.tossed_aims, kept.trails)
 
       // The physics has no chance in it, so this ends as it would have.
       if kept.toss is some(chosen) { fly(chosen) }
@@ -104,8 +98,8 @@ fn checkpoint_now(toss: Aim? = none) -> Checkpoint {
     game: @game,
     toss,
     news: @news,
-    aims: @tossed_aims,
-    last_tosses: @last_tosses,
+    tossed_aims: @side_aims.tossed(),
+    trails: @side_aims.trails(),
   }
 }
 
@@ -113,9 +107,7 @@ pub fn start_game(chosen: Mode, place: Garden) {
   @mode = chosen
   @rivals_seed = new_seed()
   @game = Game(chosen == :solo, place)
-  @aims = [first_aim, first_aim]
-  @tossed_aims = @aims
-  @last_tosses = [none, none]
+  @side_aims = Aims()
   @news = first_news
   saved.keep_game(checkpoint_now())
   link.show(place)
@@ -124,13 +116,13 @@ pub fn start_game(chosen: Mode, place: Garden) {
 pub fn start_next_round() {
   if @phase != :round_over { return }
   @game.start_next_round()
-  @last_tosses = [none, none]
+  @side_aims.clear_trails()
   @news = "{@mode.possessive_of(@game.next_thrower())} toss opens round {@round_number}."
   saved.keep_game(checkpoint_now())
 }
 
 // The next toss can be aimed while the last is still settling.
-pub fn set_aim(chosen: Aim) { @aims[Int(@aimer)] = chosen }
+pub fn set_aim(chosen: Aim) { @side_aims.set(@aimer, chosen) }
 
 pub fn nudge_aim(degrees: Int = 0, power: Int = 0, tumble: Int = 0) {
   set_aim(@aim.nudged(degrees: degrees, power: power, tumble: tumble))
@@ -138,8 +130,7 @@ pub fn nudge_aim(degrees: Int = 0, power: Int = 0, tumble: Int = 0) {
 
 pub fn toss() {
   if not @can_toss { return }
-  @tossed_aims[Int(@aimer)] = @aim
-  @last_tosses[Int(@aimer)] = @aim
+  @side_aims.note_toss(@aimer)
   launch(@aim)
 }
 

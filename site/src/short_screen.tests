@@ -78,7 +78,7 @@ fn after_misses(mode: Mode, count: Int, garden: Garden = 1) -> Checkpoint {
     take_turn(edit game, low_miss)
   }
 
-  Checkpoint { mode, rivals_seed: 1, game, news: longest_news, aims: [low_miss; 2] }
+  Checkpoint { mode, rivals_seed: 1, game, news: longest_news, tossed_aims: [low_miss; 2] }
 }
 
 // The first three are the smallest that have to work. The rest have both sides of each size at

@@ -63,8 +63,8 @@ fn wanted_shot() -> Shot {
 }
 
 fn aiming() -> Aiming? {
-  if play.is_rivals_turn { return Aiming { aim: play.rivals_aim, last_toss: none } }
-  if play.is_players_turn { Aiming { aim: play.aim, last_toss: play.last_toss } } else { none }
+  if play.is_rivals_turn { return Aiming { aim: play.rivals_aim, trail: none } }
+  if play.is_players_turn { Aiming { aim: play.aim, trail: play.trail } } else { none }
 }
 
 // Gives the canvas a pixel for each of the screen's, and has the pen count in CSS pixels. Returns

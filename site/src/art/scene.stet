@@ -16,14 +16,14 @@ import ./thrower
 import ./tree
 
 // The toss that a player is lining up, and their last one at this perch.
-pub data Aiming { aim: Aim, last_toss: Aim? }
+pub data Aiming { aim: Aim, trail: Aim? }
 
 pub fn draw(pen: Pen, frame: Frame, game: Game, placed: [Tag], aiming: Aiming?, seconds: F64) {
   brush.look_through(pen, frame)
   scenery.draw(pen, frame, game.perch, seconds)
   tree.draw_behind(pen, game.perch, game.yard.branches, seconds)
   for branch in game.yard.branches { tree.draw_sign(pen, branch, frame.label_scale()) }
-  if aiming?.last_toss is some(aim) { guide.draw_trail(pen, aim) }
+  if aiming?.trail is some(aim) { guide.draw_trail(pen, aim) }
   if aiming?.aim is some(aim) { guide.draw(pen, aim, game.next_thrower()) }
   draw_thrower(pen, game)
   draw_snakes_and_rungs(pen, game, figures_of(game))
