@@ -1,16 +1,13 @@
 // The game that's being played, and what the player can do to it.
-import worker
 import ./aims { Aims, first_aim }
-import ./art/director
 import ./checkpoint { Checkpoint }
-import ./cues
+import ./flight
 import ./game { Game }
 import ./gardens { Garden }
 import ./history
 import ./link
 import ./mode { Mode }
 import ./physics/aim { Aim }
-import ./physics/yard { tick_seconds }
 import ./report
 import ./rival
 import ./rules/coils { worths_coiled_on }
@@ -18,13 +15,9 @@ import ./rules/scorecard { Side }
 import ./rules/scoring { Score }
 import ./saved
 import ./sound
-import ./umpire
 
 const first_news =
   "Drag anywhere and let go to toss. Meet a branch side on, and the snake will coil."
-
-// After the lawn is touched, a frame spends no longer than this on the ticks that it shows.
-const longest_catching_up = 20ms
 
 pub var mode = Mode.rival
 pub var game = Game(false, 1)
@@ -33,14 +26,6 @@ var side_aims = Aims()
 
 pub var rivals_aim = first_aim
 var rivals_seed = new_seed()
-
-// Time that has passed, but is too short for a tick.
-var spare_seconds = 0.0
-pub var seconds_at_rest = F64.infinity()
-var listener = cues.Listener()
-
-// A copy of the game that runs ahead of it, to find how the latest toss ends.
-var ahead = Game(false, 1)
 
 pub live phase = @game.phase
 pub live garden = @game.garden
@@ -144,8 +129,7 @@ fn launch(chosen: Aim) {
 fn fly(chosen: Aim) {
   @game.toss(chosen)
   @news = ""
-  @listener = cues.Listener()
-  look_ahead()
+  flight.begin(@game)
   pause_after_toss()
 }
 
@@ -154,16 +138,6 @@ action pause_after_toss() {
   restart if running
 
   await sleep(750ms)
-}
-
-// Playing out a tangle can take seconds, which is too long to leave until the snake touches the
-// lawn. So another core does it while the snake flies.
-action look_ahead() {
-  restart if running
-
-  thrown = @game
-  @ahead = thrown
-  @ahead = await worker.run(() => thrown.played_out()) else return
 }
 
 // Robin takes long enough for the last toss to be read about, and shows its aim meanwhile.
@@ -178,27 +152,9 @@ task play_for_rival {
 
 // Moves the game on by some real seconds.
 pub fn advance(seconds: F64) {
-  if @phase != :moving {
-    @seconds_at_rest += seconds
-    return
-  }
-
-  began = Clock.monotonic()
-  @seconds_at_rest = 0.0
-  @spare_seconds += seconds * director.pace(@game.yard)
+  if @phase != :moving { return }
   scores_before = copy @game.yard.scores
-  while @spare_seconds >= tick_seconds {
-    @spare_seconds -= tick_seconds
-    @game.tick()
-
-    // Keeping up with a tangle would make each frame later than the last, so it's shown slower.
-    if @game.yard.landing.has_touched_lawn and Clock.monotonic() >= began + longest_catching_up {
-      @spare_seconds = 0.0
-    }
-  }
-
-  if @listener.next_cue(@game.yard) is some(cue) { sound.play(cue) }
-  umpire.call_any_miss(edit @game, edit @ahead, began + umpire.time_per_frame)
+  flight.show_frame(edit @game, seconds)
   if @phase != :moving { end_toss(scores_before) }
 }
 

@@ -33,7 +33,7 @@ fn worths() -> Text {
 
 fn animate(canvas: HTMLCanvasElement) {
   pen = canvas.get_context("2d") else return
-  var shot = whole_garden
+  var shot = whole_garden, seconds_at_rest = F64.infinity()
   var last_frame = await Window.next_frame()
   loop {
     now = await Window.next_frame()
@@ -41,10 +41,12 @@ fn animate(canvas: HTMLCanvasElement) {
     // A hidden tab gets no frames, so a long gap counts as a short one.
     seconds = min(now - last_frame, 100.0) / 1000.0
     last_frame = now
+    seconds_at_rest = if play.phase == :moving { 0.0 } else { seconds_at_rest + seconds }
     play.advance(seconds)
 
     is_calm = Window.matches_media("(prefers-reduced-motion: reduce)")
-    shot = shot.eased_toward(if is_calm { whole_garden } else { wanted_shot() }, seconds)
+    shot =
+      shot.eased_toward(if is_calm { whole_garden } else { wanted_shot(seconds_at_rest) }, seconds)
     breeze_seconds = if is_calm { 0.0 } else { now / 1000.0 }
     screen = prepare(canvas, pen)
     @largest_label_scale = whole_garden.fitted_to(screen).label_scale()
@@ -53,8 +55,8 @@ fn animate(canvas: HTMLCanvasElement) {
 }
 
 // The camera lingers on a snake that has come to rest, unless the player wants to get on.
-fn wanted_shot() -> Shot {
-  is_lingering = play.seconds_at_rest < 1.2 and not drag.is_dragging
+fn wanted_shot(seconds_at_rest: F64) -> Shot {
+  is_lingering = seconds_at_rest < 1.2 and not drag.is_dragging
   if play.phase == :moving or is_lingering {
     director.shot_of_latest_toss(play.game.yard)
   } else {

@@ -1,18 +1,29 @@
 // Calls a miss as it hits the lawn. Touching the lawn doesn't make a miss, since the snake may yet
 // hang from another. So this goes by how the toss ends, in a copy of the game that runs ahead.
+import worker
 import ./game { Game }
-import ./physics/yard { ticks_per_second }
+import ./pacing { most_ticks_ahead }
 
-// How long a frame may spend on the physics before it stops running ahead. The rest is for drawing.
-pub const time_per_frame = 10ms
+var running_ahead = Game(false, 1)
 
-// Some browsers' clocks are too coarse to tell. This is thirty times the usual speed.
-const ticks_per_frame = ticks_per_second / 2
+// Playing out a tangle can take seconds, which is too long to leave until the snake touches the
+// lawn. So another core does it while the snake flies.
+pub action look_ahead(thrown: Game) {
+  restart if running
+
+  @running_ahead = thrown
+  @running_ahead = await worker.run(() => thrown.played_out()) else return
+}
+
+// This is for each frame of the toss that `look_ahead` was last given.
+pub fn watch(edit game: Game, deadline: MonotonicTime) {
+  call_any_miss(edit game, edit @running_ahead, deadline)
+}
 
 // Skips to the end of the toss if it's a miss. `ahead` is the same game at any moment of that toss.
 // A worker has nearly always played it out by now, and otherwise each frame's call takes it
 // further, until `deadline`.
-pub fn call_any_miss(edit game: Game, edit ahead: Game, deadline: MonotonicTime) {
+fn call_any_miss(edit game: Game, edit ahead: Game, deadline: MonotonicTime) {
   // Running ahead never holds up the picture by more than a tick.
   claim before Game.tick(_) { last Clock.monotonic returned now and now < deadline }
 
@@ -31,7 +42,7 @@ pub fn call_any_miss(edit game: Game, edit ahead: Game, deadline: MonotonicTime)
 
   if not game.yard.landing.has_touched_lawn { return }
   if ahead.yard.ticks_since_toss < game.yard.ticks_since_toss { ahead = copy game }
-  for _ in 0..ticks_per_frame {
+  for _ in 0..most_ticks_ahead {
     if Clock.monotonic() >= deadline { break }
     ahead.tick()
   }

@@ -1,4 +1,5 @@
 import random { Rng }
+import ./pacing { time_for_running_ahead }
 import ./physics/aim { Aim }
 
 // Plays a toss at sixty frames a second, with a worker that answers at some frame, or never.
@@ -49,7 +50,7 @@ test "a round goes as if no miss were called, whenever the worker answers, on an
         watched.yard.landing.has_touched_lawn and watched.yard.scores[before.size].points() == 0
       for answer_at in [some(0), some(rng.below(200)), none] {
         var called = copy game
-        frames = frames_on_lawn(edit called, answer_at, time_per_frame)
+        frames = frames_on_lawn(edit called, answer_at, time_for_running_ahead)
         expect called == watched
         if not is_miss {
           expect frames == slithering
