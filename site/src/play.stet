@@ -1,15 +1,14 @@
-// The game that's being played, and what the player can do to it.
-import ./aims { Aims, first_aim }
+// The game that's being played, and what the players can do to it. Its vars are what a checkpoint
+// keeps.
+import ./aims { Aims }
 import ./checkpoint { Checkpoint }
 import ./flight
 import ./game { Game }
 import ./gardens { Garden }
-import ./history
 import ./link
 import ./mode { Mode }
 import ./physics/aim { Aim }
 import ./report
-import ./rival
 import ./rules/coils { worths_coiled_on }
 import ./rules/scorecard { Side }
 import ./rules/scoring { Score }
@@ -24,8 +23,8 @@ pub var game = Game(false, 1)
 pub var news: Text = first_news
 var side_aims = Aims()
 
-pub var rivals_aim = first_aim
-var rivals_seed = new_seed()
+// Robin's luck for the whole game.
+pub var rivals_seed = new_seed()
 
 pub live phase = @game.phase
 pub live garden = @game.garden
@@ -120,7 +119,7 @@ pub fn toss() {
 }
 
 // A toss counts once it leaves the hand, so it's kept before anyone can see how it goes.
-fn launch(chosen: Aim) {
+pub fn launch(chosen: Aim) {
   saved.keep_game(checkpoint_now(toss: chosen))
   fly(chosen)
   sound.play(:whoosh)
@@ -138,16 +137,6 @@ action pause_after_toss() {
   restart if running
 
   await sleep(750ms)
-}
-
-// Robin takes long enough for the last toss to be read about, and shows its aim meanwhile.
-task play_for_rival {
-  run while @is_rivals_turn and not history.is_out_of_date
-
-  chosen = rival.next_aim(@game, @rivals_seed)
-  @rivals_aim = chosen
-  await sleep(3s)
-  launch(chosen)
 }
 
 // Moves the game on by some real seconds.

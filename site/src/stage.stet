@@ -6,6 +6,7 @@ import ./art/director
 import ./art/scene { Aiming }
 import ./drag
 import ./play
+import ./rivals_turn
 import ./rules/plane { Point, point }
 
 // Tags are placed for the largest that they get on this screen, so they stay put as the camera
@@ -65,7 +66,7 @@ fn wanted_shot(seconds_at_rest: F64) -> Shot {
 }
 
 fn aiming() -> Aiming? {
-  if play.is_rivals_turn { return Aiming { aim: play.rivals_aim, trail: none } }
+  if play.is_rivals_turn { return Aiming { aim: rivals_turn.aim, trail: none } }
   if play.is_players_turn { Aiming { aim: play.aim, trail: play.trail } } else { none }
 }
 
