@@ -31,11 +31,8 @@ view Page() {
 
   if history.is_out_of_date { return }
 
-  <main
-    class="game light"
-    on.keydown={if not scoreboard.is_scrolled_by(event) { keys.press(event) }}
-  >
-    <header on.keydown={keys.keep_space(event)}>
+  <main class="game light" on.keydown={keys.press(event)}>
+    <header on.keydown={keys.press_in(:header, event)}>
       <hgroup>
         <h1>"Snakes over the Rungs"</h1>
         <p class="progress">

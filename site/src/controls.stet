@@ -49,7 +49,7 @@ view Slider(label: Str, reading: Str, least: Int, most: Int, setting: Int, on.sl
       min={least}
       max={most}
       value={setting}
-      on.keydown={keys.keep_arrows(event)}
+      on.keydown={keys.press_in(:slider, event)}
       on.input={on.slide(value)}
     />
   </label>

@@ -1,7 +1,51 @@
-// Playing by the keyboard.
+// Who gets each key, and what the game does with those that it gets. No key leaves a dialog, so
+// none of this applies while one is open.
 import widgets/shortcuts { Command }
 import ./drag
 import ./play
+import ./scoreboard
+
+// The parts of the page that have a use for some keys while the focus is in them.
+pub type Part = header | slider | summary | scrolling_scoreboard
+
+type Taker = the_part | the_game | nobody
+
+table taker(part: Part, key: Str, is_held: Bool, has_just_tossed: Bool) -> Taker {
+  // So soon after the last toss, it was meant for Toss, and would close the summary unread.
+  :summary                         | " " or "Enter"              | _    | true => :nobody
+
+  // Space presses a button, unless it was already down for a toss when the button took the focus.
+  :header or :summary              | " "                         | true | _    => :nobody
+  :header or :summary              | " "                         | _    | _    => :the_part
+  :slider or :scrolling_scoreboard | "ArrowUp" or "ArrowDown"    | _    | _    => :the_part
+  :slider                          | "ArrowLeft" or "ArrowRight" | _    | _    => :the_part
+  _                                | _                           | _    | _    => :the_game
+}
+
+// A part's own handler calls this, and a key that's the game's goes on up to the page's.
+pub fn press_in(part: Part, event: KeyEvent) {
+  match taker_of(event, part) {
+    :the_game => return
+    :the_part => {}
+    :nobody => event.prevent_default()
+  }
+
+  event.stop_propagation()
+}
+
+// This is the page's handler. It speaks for the scoreboard too, which can't have a handler of its
+// own, since it would then be given the focus whenever a summary closed.
+pub fn press(event: KeyEvent) {
+  if taker_of(event, :scrolling_scoreboard) == :the_part and scoreboard.scrolls_with_focus() {
+    return
+  }
+
+  make_move(event)
+}
+
+fn taker_of(event: KeyEvent, part: Part) -> Taker {
+  taker(part, event.key, event.repeat, play.has_just_tossed)
+}
 
 pub type Move = higher | lower | harder | softer | tumble_back | tumble_forward | toss | call_off
 
@@ -18,7 +62,7 @@ pub const commands: List<Command<Move>> = [
 
 var listener = shortcuts.Listener()
 
-pub fn press(event: KeyEvent) {
+fn make_move(event: KeyEvent) {
   move = @listener.press(event, commands) else return
   match move {
     :higher => play.nudge_aim(degrees: 1)
@@ -30,17 +74,4 @@ pub fn press(event: KeyEvent) {
     :toss => if not event.repeat and not drag.is_dragging { play.toss() }
     :call_off => drag.cancel()
   }
-}
-
-// A slider that has the focus keeps the arrow keys for itself, and a button keeps Space.
-pub fn keep_arrows(event: KeyEvent) {
-  if event.key.starts_with("Arrow") { event.stop_propagation() }
-}
-
-pub fn keep_space(event: KeyEvent) {
-  if event.key != " " { return }
-  event.stop_propagation()
-
-  // If it was already down when the button took the focus, it was meant for a toss.
-  if event.repeat { event.prevent_default() }
 }

@@ -4,15 +4,22 @@ import ./play
 import ./rules/scorecard { Side, tosses_per_round }
 import ./summary { Summary }
 
+var shown: HTMLElement? = none
+
+// Whether it has more to show than the screen has room for.
+var scrolls = false
+
+pub fn scrolls_with_focus() -> Bool {
+  @scrolls and @shown is some(board) and board.matches(":focus-within")
+}
+
+fn watch(board: HTMLElement) {
+  @shown = board
+  ResizeObserver(_ => @scrolls = board.scroll_height > board.client_height).observe(board)
+}
+
 pub view Scoreboard() {
   live has_summary = play.phase is :round_over | :game_over
-
-  // Whether it has more to show than the screen has room for.
-  var scrolls = false
-
-  fn watch(board: HTMLElement) {
-    ResizeObserver(_ => @scrolls = board.scroll_height > board.client_height).observe(board)
-  }
 
   <section
     class="scoreboard"
@@ -30,13 +37,6 @@ pub view Scoreboard() {
     </div>
     if @has_summary { <Summary/> }
   </section>
-}
-
-// Up and Down scroll it while it has the focus. It has no handler of its own for that, since it
-// would then be given the focus whenever a summary closed.
-pub fn is_scrolled_by(event: KeyEvent) -> Bool {
-  event.key is "ArrowUp" | "ArrowDown"
-    and document.query_selector(".scrolls:focus-within") is not none
 }
 
 view Card(side: Side) {

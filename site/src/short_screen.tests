@@ -197,3 +197,15 @@ test "where the scoreboard has room, a drag on it aims, and so do the keys after
   tab.point_at(css("canvas"), 40.0, 140.0)
   expect sliders(tab) == "37 71 0"
 }
+
+test "a scoreboard that scrolls takes Up and Down only while it has the focus, and no other key" {
+  tab = blank_tab(size: (780, 280))
+  restore(tab, after_misses(:solo, 5))
+  wait(200ms)
+  tab.press_in("Toss", "up")
+  expect sliders(tab) == "16 0 0"
+  tab.press_in("Arc", "shift+tab")
+  expect tab.is_focused(css(".scoreboard"))
+  for key in ["down", "up", "up", "right"] { tab.press(key) }
+  expect sliders(tab) == "16 1 0"
+}

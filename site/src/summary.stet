@@ -10,7 +10,7 @@ import ./saved
 pub view Summary() {
   live is_last = play.phase == :game_over
 
-  <section class="summary" aria-label="Summary" on.keydown={press(event)}>
+  <section class="summary" aria-label="Summary" on.keydown={keys.press_in(:summary, event)}>
     <h2>
       if @is_last {
         {report.of_game(play.mode, play.banked)}
@@ -35,12 +35,6 @@ pub view Summary() {
       <button class="primary" autofocus on.click={play.start_next_round()}>"Next round"</button>
     }
   </section>
-}
-
-// A key that comes so soon after the last toss was meant for Toss, and would close this unread.
-fn press(event: KeyEvent) {
-  keys.keep_space(event)
-  if play.has_just_tossed and event.key is " " | "Enter" { event.prevent_default() }
 }
 
 // This appears with the final result, and records it. Doing so again after a reload changes
