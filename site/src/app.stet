@@ -1,5 +1,7 @@
 import icons { Icon }
+import ./best_scores
 import ./controls { Controls }
+import ./first_save
 import ./gardens { Garden }
 import ./help { Help }
 import ./history
@@ -8,7 +10,6 @@ import ./link
 import ./new_game { NewGame }
 import ./play
 import ./rules/scorecard { round_count }
-import ./saved
 import ./scoreboard { Scoreboard }
 import ./stage { Stage }
 
@@ -53,14 +54,22 @@ view Page() {
       <button
         class="ghost icon"
         aria-label="Sound"
-        aria-pressed={not saved.is_muted}
-        on.click={saved.toggle_sound()}
+        aria-pressed={not first_save.is_muted}
+        on.click={first_save.toggle_sound()}
       >
-        <Icon name={if saved.is_muted { icons.volume_x } else { icons.volume_2 }}/>
+        <Icon name={if first_save.is_muted { icons.volume_x } else { icons.volume_2 }}/>
       </button>
     </header>
     <div class="stage"><Stage/><Scoreboard/></div>
     <Controls/>
+    if play.phase == :game_over {
+      <best_scores.Recorder
+        key={play.garden}
+        garden={play.garden}
+        mode={play.mode}
+        score={play.banked.gold}
+      />
+    }
     if @offered is some(offered) {
       <NewGame offered={offered} on.close={close_dialog()}/>
     }

@@ -1,9 +1,9 @@
 // The choice of who plays the next game, and in which garden.
 import widgets/dialog
+import ./best_scores
 import ./gardens { Garden, garden_count }
 import ./mode { Mode }
 import ./play
-import ./saved
 
 pub view NewGame(offered: Garden, on.close) {
   var typed: Text = "{offered}"
@@ -45,7 +45,7 @@ pub view NewGame(offered: Garden, on.close) {
         <button aria-label={mode.title} on.click={start(mode)}>
           <b>{mode.title}</b>
           <small>{mode.blurb}</small>
-          if @chosen is some(garden) { <Best key={garden} garden={garden} mode={mode}/> }
+          if @chosen is some(garden) { <BestToBeat key={garden} garden={garden} mode={mode}/> }
         </button>
       }
     </div>
@@ -53,10 +53,10 @@ pub view NewGame(offered: Garden, on.close) {
   </dialog.Dialog>
 }
 
-view Best(garden: Garden, mode: Mode) {
-  live bests = saved.best_scores(garden)
+view BestToBeat(garden: Garden, mode: Mode) {
+  live kept = best_scores.kept_for(garden)
 
-  if @bests.of(mode) is some(best) and best > 0 {
+  if @kept.bests.of(mode) is some(best) and best > 0 {
     <small class="best">"Your best is {best}."</small>
   }
 }

@@ -5,6 +5,7 @@ import ./checkpoint { Checkpoint }
 import ./flight
 import ./game { Game }
 import ./gardens { Garden }
+import ./kept_game
 import ./link
 import ./mode { Mode }
 import ./physics/aim { Aim }
@@ -12,7 +13,6 @@ import ./report
 import ./rules/coils { worths_coiled_on }
 import ./rules/scorecard { Side }
 import ./rules/scoring { Score }
-import ./saved
 import ./sound
 
 const first_news =
@@ -60,7 +60,7 @@ fn new_seed() -> u32 { u32(Random.below(1_000_000_000)) }
 // A kept game goes on in its own garden, so a link alone never loses one.
 pub fn restore_game(linked: Garden?) {
   @game = Game(false, linked else 1)
-  match saved.find_game() {
+  match kept_game.find() {
     :nothing => {}
     :damaged => @news = "The last game couldn’t be restored, so this is a new one."
     :game(kept) => {
@@ -93,7 +93,7 @@ pub fn start_game(chosen: Mode, place: Garden) {
   @game = Game(chosen == :solo, place)
   @side_aims = Aims()
   @news = first_news
-  saved.keep_game(checkpoint_now())
+  kept_game.replace_with(checkpoint_now())
   link.show(place)
 }
 
@@ -102,7 +102,7 @@ pub fn start_next_round() {
   @game.start_next_round()
   @side_aims.clear_trails()
   @news = "{@mode.possessive_of(@game.next_thrower())} toss opens round {@round_number}."
-  saved.keep_game(checkpoint_now())
+  kept_game.replace_with(checkpoint_now())
 }
 
 // The next toss can be aimed while the last is still settling.
@@ -120,7 +120,7 @@ pub fn toss() {
 
 // A toss counts once it leaves the hand, so it's kept before anyone can see how it goes.
 pub fn launch(chosen: Aim) {
-  saved.keep_game(checkpoint_now(toss: chosen))
+  kept_game.replace_with(checkpoint_now(toss: chosen))
   fly(chosen)
   sound.play(:whoosh)
 }
@@ -156,5 +156,5 @@ fn end_toss(scores_before: [Score]) {
     sound.play(if change > 0 { :gain } else { :loss })
   }
 
-  saved.update_game(checkpoint_now())
+  kept_game.update(checkpoint_now())
 }

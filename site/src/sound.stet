@@ -1,14 +1,14 @@
 // Plays each cue, from plain tones.
 import browser
 import ./cues { Cue }
-import ./saved
+import ./first_save
 
 // A browser allows sound only after a click or a key press, so this is made at the first sound
 // after one.
 var audio: AudioContext? = none
 
 pub fn play(cue: Cue) {
-  if saved.is_muted or is_too_soon() { return }
+  if first_save.is_muted or is_too_soon() { return }
   match cue {
     :whoosh => tone(180.0, 520.0, 0.25, loudness: 0.05)
     :knock => tone(420.0, 160.0, 0.1, loudness: 0.3)

@@ -1,11 +1,11 @@
 // The card that ends a round, or the game. It isn't a dialog, since the perch should stay in sight.
+import ./best_scores
 import ./gardens
 import ./keys
 import ./play
 import ./report
 import ./rules/perch { Perch }
 import ./rules/scorecard { Tally }
-import ./saved
 
 pub view Summary() {
   live is_last = play.phase == :game_over
@@ -22,7 +22,7 @@ pub view Summary() {
       for i, tally in play.rounds key i { <Round perch={Perch.all[i]} tally={tally}/> }
     </ol>
     if @is_last {
-      <Best key={play.garden}/>
+      <FinalBest key={play.garden}/>
       <div class="choices">
         <button class="primary" autofocus on.click={play.start_game(play.mode, play.garden)}>
           "Play again"
@@ -37,14 +37,13 @@ pub view Summary() {
   </section>
 }
 
-// This appears with the final result, and records it. Doing so again after a reload changes
-// nothing.
-view Best() {
-  live bests = saved.best_scores(play.garden)
+// This game's score counts here even if the browser couldn't save it.
+view FinalBest() {
+  live kept = best_scores.kept_for(play.garden)
 
-  task record_score { @bests.record(play.mode, play.banked.gold) }
-
-  if @bests.of(play.mode) is some(best) { <p class="best">"Your best is {best}."</p> }
+  if @kept.bests.after(play.mode, play.banked.gold).of(play.mode) is some(best) {
+    <p class="best">"Your best is {best}."</p>
+  }
 }
 
 view Round(perch: Perch, tally: Tally) {
