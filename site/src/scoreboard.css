@@ -72,26 +72,50 @@ li {
 
 .news:empty { padding: 0 }
 
+/* The rest fits the scoreboard and its summary to small screens. short_screen.tests tries them. */
+
+/* An upright phone. The usual 22rem would leave only a sliver beside it, so it takes the width. */
 @media (width < 32rem) {
   .scoreboard { width: 100%; padding: 0.6rem }
   .side-card { padding-inline: 0.5rem }
   li { width: 1.35rem; height: 1.35rem }
 }
 
-@media (30rem <= height < 36rem) {
+/* A short phone, such as 375 by 553, where a summary of the usual size would cover the news. */
+@media (height < 36rem) {
   .with-summary .news { font-size: 0.8rem }
+  .with-summary :global(.summary) { gap: 0.4rem; padding: 0.5rem 0.8rem 0.7rem }
 }
 
+/* A phone that's on its side, where cards of the usual size would hide much of the garden. */
 @media (height < 30rem) {
   .scoreboard { width: 18rem; padding: 0.4rem 0.5rem; --gap: 0.3rem }
   .side-card { padding: 0.25rem 0.5rem 0.1rem; font-size: 0.8rem }
   h2, .banked { font-size: 0.95rem }
   li { width: 1.2rem; height: 1.2rem; font-size: 0.75rem }
-  .news { padding-block: 0.2rem; font-size: 0.75rem }
-}
+  .news { padding-block: 0.2rem }
+  .scoreboard .news { font-size: 0.75rem }
 
-/* A phone that's on its side has no room for the summary under the news, so it goes beside it. */
-@media (height < 30rem) and (width >= 30rem) {
-  .with-summary { flex-direction: row; align-items: start; justify-content: space-between; width: 100% }
-  .with-summary .standing { width: 17rem }
+  /* There's no room for the summary under the news, so it goes beside it. That takes 17rem for the
+     cards, at least 11rem for the summary, and their margins. */
+  @media (width >= 30rem) {
+    .with-summary { flex-direction: row; align-items: start; justify-content: space-between; width: 100% }
+    .with-summary .standing { width: 17rem }
+
+    .with-summary :global(.summary) {
+      inset: 0 auto auto;
+      gap: 0.25rem;
+      width: clamp(11rem, 50vw - 7rem, 15rem);
+      padding: 0.3rem 0.5rem;
+      font-size: 0.75rem;
+    }
+
+    .with-summary :global(.summary h2) { font-size: 0.95rem }
+    .with-summary :global(.summary :is(li, .choices)) { gap: 0.25rem }
+    .with-summary :global(.summary button) { min-height: 2rem; padding-inline: 0.3rem }
+    .with-summary :global(.summary .points) { min-width: 1.4rem }
+
+    /* The buttons come before the points, which there may be no room for. */
+    .with-summary :global(.summary :is(ol, .best)) { order: 1; gap: 0.1rem; line-height: 1.2 }
+  }
 }

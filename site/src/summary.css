@@ -1,3 +1,5 @@
+/* scoreboard.css fits this to small screens, where it shares the room with the cards and the news. */
+
 /* It stays in sight while the cards and the news scroll behind it. */
 .summary {
   position: sticky;
@@ -25,25 +27,4 @@ li { display: flex; align-items: center; gap: 0.4rem; margin: 0 }
   background: var(--side);
   color: var(--on-side);
   text-align: center;
-}
-
-@media (height < 36rem) {
-  .summary { gap: 0.4rem; padding: 0.5rem 0.8rem 0.7rem }
-}
-
-/* Here it's beside the news. The buttons come before the points, which there may be no room for. */
-@media (height < 30rem) and (width >= 30rem) {
-  .summary {
-    inset: 0 auto auto;
-    gap: 0.25rem;
-    width: clamp(11rem, 50vw - 7rem, 15rem);
-    padding: 0.3rem 0.5rem;
-    font-size: 0.75rem;
-  }
-
-  h2 { font-size: 0.95rem }
-  ol, .best { order: 1; gap: 0.1rem; line-height: 1.2 }
-  li, .choices { gap: 0.25rem }
-  button { min-height: 2rem; padding-inline: 0.3rem }
-  .points { min-width: 1.4rem }
 }
