@@ -1,7 +1,7 @@
 import test_tabs { BrowserTab, TestColor, becomes_true, css, wait }
 import ./page_helpers {
-  can_toss, color_of, is_bark, news, open_game, readings, set_aim, shows_snake_in_hand,
-  shows_snake_near, toss,
+  can_toss, color_of, heading, is_bark, news, open_game, open_page, readings, set_aim,
+  shows_snake_in_hand, shows_snake_near, side_up, toss,
 }
 import ./rules/plane { Point, point }
 
@@ -9,6 +9,16 @@ with test_tabs
 
 test "the page has the game's name" {
   expect open_game().texts(css("h1")) == ["Snakes over the Rungs"]
+}
+
+test "README.md's first toss goes as it says" {
+  tab = open_page()
+  expect heading(tab) == "Garden 1 / Round 1 of 3 · The Apple Tree / You / Robin"
+  expect readings(tab) == ["45°", "26%", "↺ 144°/s"]
+  tab.click("Toss")
+  wait(5s)
+  expect news(tab) == "Your snake scores 4: 1 for the branch, and 3 coils."
+  expect side_up(tab) == "Robin"
 }
 
 test "each branch is drawn where a snake would hit it" {
